@@ -1,0 +1,86 @@
+// Exact fractions of any size, for chances and for expected minutes.
+import big { Nat }
+
+// A fraction that's 0 or more. It needn't be in lowest terms, so use `compare` and not `==`.
+pub data Fraction { numerator: Nat, denominator: Nat } where not denominator.is_zero()
+
+pub fn Fraction.whole(number: Size) -> Fraction {
+  Fraction { numerator: Nat.from_u64(u64(number)), denominator: Nat.from_u64(1) }
+}
+
+// Reads a percentage such as "12.5%", or a fraction such as "1/3".
+pub fn Fraction.parse(text: Str) -> Fraction? {
+  if text.strip_suffix("%") is some(percent) {
+    (whole, decimals) = percent.cut('.')
+    if whole.is_empty() or decimals == "" { return none }
+    places = decimals else ""
+    numerator = try Nat.parse_decimal("{whole}{places}")
+    return Fraction { numerator, denominator: Nat.from_u64(10).pow(places.size + 2) }.reduced()
+  }
+
+  (top, some(bottom)) = text.cut('/') else return none
+  denominator = try Nat.parse_decimal(bottom)
+  if denominator.is_zero() { return none }
+  Fraction { numerator: try Nat.parse_decimal(top), denominator }.reduced()
+}
+
+pub fn Fraction.is_zero(self) -> Bool { @numerator.is_zero() }
+
+// Returns -1, 0 or 1, as this fraction is less than, equal to or more than `other`.
+pub fn Fraction.compare(self, other: Fraction) -> Int {
+  claim result
+    == (
+      @numerator.value() * other.denominator.value()
+        - other.numerator.value() * @denominator.value()
+    ).sign()
+
+  @numerator.mul(other.denominator).compare(other.numerator.mul(@denominator))
+}
+
+// The sum is over the least common denominator, so that a long sum doesn't keep growing.
+pub fn Fraction.add(self, other: Fraction) -> Fraction {
+  common = @denominator.gcd(other.denominator)
+  scale = divide(other.denominator, common)
+  Fraction {
+    numerator: @numerator.mul(scale).add(other.numerator.mul(divide(@denominator, common))),
+    denominator: @denominator.mul(scale),
+  }
+}
+
+pub fn Fraction.mul(self, other: Fraction) -> Fraction {
+  Fraction {
+    numerator: @numerator.mul(other.numerator),
+    denominator: @denominator.mul(other.denominator),
+  }
+}
+
+// Returns this fraction minus `other`, or none if `other` is larger.
+pub fn Fraction.checked_sub(self, other: Fraction) -> Fraction? {
+  Fraction {
+    numerator: try @numerator.mul(other.denominator).checked_sub(other.numerator.mul(@denominator)),
+    denominator: @denominator.mul(other.denominator),
+  }
+}
+
+// Writes the fraction in lowest terms, as in "3/8", or as in "2" if it's whole.
+pub fn Fraction.exact_text(self) -> Text {
+  Fraction { numerator, denominator } = @reduced()
+  if denominator == Nat.from_u64(1) { "{numerator}" } else { "{numerator}/{denominator}" }
+}
+
+// Writes the fraction to one decimal place. A half is rounded up.
+pub fn Fraction.rounded_text(self) -> Text {
+  tenths = divide(@numerator.mul(Nat.from_u64(20)).add(@denominator), @denominator.shl(1))
+  digits = tenths.decimal().pad_start(2, '0')
+  "{digits[..digits.size - 1]}.{digits[digits.size - 1..]}"
+}
+
+fn Fraction.reduced(self) -> Fraction {
+  common = @numerator.gcd(@denominator)
+  Fraction { numerator: divide(@numerator, common), denominator: divide(@denominator, common) }
+}
+
+fn divide(number: Nat, divisor: Nat) -> Nat {
+  division = number.div_rem(divisor) else panic("a denominator and its factors are never 0")
+  division.quotient
+}
