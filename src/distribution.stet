@@ -1,0 +1,105 @@
+// The exact chances of a whole number of minutes, such as a visit's length or a backlog.
+import big { Nat }
+import ./fraction { Fraction }
+
+// The chance of `m` minutes is `weights[m]` out of `total`. With one denominator for them all, no
+// step has to reduce a fraction.
+pub type Distribution { weights: List<Nat>, pub readonly total: Nat }
+  // The chances total exactly one.
+  claim @total.value() > 0 and sum_of(@weights) == @total.value()
+
+pub data Outcome { minutes: Size, chance: Fraction }
+
+spec fn sum_of(weights: [Nat]) -> Int { weights.sum(weight => weight.value()) }
+
+spec fn weight_in(weights: [Nat], minutes: Int) -> Int {
+  if 0 <= minutes < weights.size { weights[minutes].value() } else { 0 }
+}
+
+// The chance of exactly this many minutes, out of `total`.
+pub spec fn Distribution.weight_at(self, minutes: Int) -> Int { weight_in(@weights, minutes) }
+
+// The chance of this many minutes or fewer, out of `total`.
+pub spec fn Distribution.weight_up_to(self, minutes: Int) -> Int {
+  sum_of(@weights[..min(max(minutes + 1, 0), @weights.size)])
+}
+
+pub fn Distribution.certain(minutes: Size) -> Distribution {
+  claim result.weight_at(minutes) == result.total.value()
+
+  var weights = List.filled(minutes, Nat.zero())
+  weights.push(Nat.from_u64(1))
+  Distribution { weights, total: Nat.from_u64(1) }
+}
+
+// Returns none unless the chances total exactly one. Outcomes with the same minutes add up.
+pub fn Distribution.of(outcomes: [Outcome]) -> Distribution? {
+  var sum = Fraction.whole(0)
+  for outcome in outcomes { sum = sum.add(outcome.chance) }
+
+  // The sum's denominator is a multiple of every chance's.
+  total = sum.denominator
+  var weights = List<Nat>()
+  for outcome in outcomes {
+    if outcome.chance.is_zero() { continue }
+    scale = total.div_rem(outcome.chance.denominator) else panic("a denominator is never 0")
+    weights.grow_to(outcome.minutes + 1, Nat.zero())
+    edit weight = weights[outcome.minutes]
+    weight = weight.add(outcome.chance.numerator.mul(scale.quotient))
+  }
+
+  if add_up(weights).compare(total) != 0 { return none }
+  Distribution { weights, total }
+}
+
+// Lists the minutes that can happen, from the fewest to the most.
+pub fn Distribution.outcomes(self) -> List<Outcome> {
+  var outcomes = List<Outcome>()
+  for minutes, weight in @weights {
+    if not weight.is_zero() { outcomes.push(Outcome { minutes, chance: @share(weight) }) }
+  }
+
+  outcomes
+}
+
+// Returns the chance of more than this many minutes.
+pub fn Distribution.chance_above(self, minutes: Size) -> Fraction {
+  claim result.numerator.value() == @total.value() - @weight_up_to(minutes)
+  claim result.denominator.value() == @total.value()
+
+  within = add_up(@weights.first_items(minutes + 1))
+  @share(@total.checked_sub(within) else panic("some of the weights are no more than all of them"))
+}
+
+// Returns the expected minutes beyond `mark`, where an outcome at or under the mark counts as 0.
+pub fn Distribution.mean_above(self, mark: Size) -> Fraction {
+  var sum = Nat.zero()
+  for minutes, weight in @weights {
+    if minutes > mark and not weight.is_zero() { sum = sum.add(times(weight, minutes - mark)) }
+  }
+
+  @share(sum)
+}
+
+// Returns the expected minutes short of `mark`, where an outcome at or over the mark counts as 0.
+pub fn Distribution.mean_below(self, mark: Size) -> Fraction {
+  var sum = Nat.zero()
+  for minutes, weight in @weights.first_items(mark) { sum = sum.add(times(weight, mark - minutes)) }
+  @share(sum)
+}
+
+pub fn Distribution.mean(self) -> Fraction { @mean_above(0) }
+
+fn Distribution.share(self, take weight: Nat) -> Fraction {
+  Fraction { numerator: weight, denominator: @total }
+}
+
+fn add_up(weights: [Nat]) -> Nat {
+  claim result.value() == sum_of(weights)
+
+  var sum = Nat.zero()
+  for weight in weights { sum = sum.add(weight) }
+  sum
+}
+
+fn times(weight: Nat, minutes: Size) -> Nat { weight.mul(Nat.from_u64(u64(minutes))) }
