@@ -52,6 +52,73 @@ pub fn Distribution.of(outcomes: [Outcome]) -> Distribution? {
   Distribution { weights, total }
 }
 
+// Returns the minutes that are left once `elapsed` have passed, which are never below 0.
+pub fn Distribution.minus(self, elapsed: Size) -> Distribution {
+  claim result.total.value() == @total.value()
+  claim every minutes: Int {
+    if minutes >= 0 {
+      result.weight_up_to(minutes) == @weight_up_to(minutes + elapsed)
+    }
+  }
+
+  finished = min(elapsed + 1, @weights.size)
+  var weights: List<Nat> = [add_up(@weights[..finished])]
+  weights.extend(@weights[finished..])
+  Distribution { weights, total: @total }
+}
+
+// The chance that two independent amounts add up to `minutes`, out of the product of their totals.
+pub spec fn weight_of_sum(a: Distribution, b: Distribution, minutes: Int) -> Int {
+  pairs_adding_to(a.weights, b.weights, b.weights.size, minutes)
+}
+
+// Adds up the ways to reach `minutes` in which `b` contributes fewer than `count` of them.
+spec fn pairs_adding_to(a: [Nat], b: [Nat], count: Int, minutes: Int) -> Int {
+  if count <= 0 { return 0 }
+  last = count - 1
+  pairs_adding_to(a, b, last, minutes) + weight_in(b, last) * weight_in(a, minutes - last)
+}
+
+// Returns the distribution of this amount plus `other`, which is independent of it. It's quickest
+// when `other` has the fewer outcomes.
+pub fn Distribution.plus(self, other: Distribution) -> Distribution {
+  claim result.total.value() == @total.value() * other.total.value()
+  claim every minutes: Int {
+    result.weight_at(minutes) == weight_of_sum(self, other, minutes)
+  }
+
+  var weights = List.filled(@weights.size + other.weights.size - 1, Nat.zero())
+  for shift, factor in other.weights {
+    invariant weights.size == @weights.size + other.weights.size - 1
+    invariant sum_of(weights) == @total.value() * sum_of(other.weights[..shift])
+    invariant every minutes: Int {
+      weight_in(weights, minutes) == pairs_adding_to(@weights, other.weights, shift, minutes)
+    }
+
+    if not factor.is_zero() { add_scaled(edit weights, @weights, shift, factor) }
+  }
+
+  Distribution { weights, total: @total.mul(other.total) }
+}
+
+// Returns a distribution that's 0 minutes with the given chance, and otherwise follows this one.
+pub fn Distribution.or_zero(self, chance: Fraction) -> Distribution {
+  require chance.numerator.compare(chance.denominator) <= 0
+  spec hits = chance.numerator.value()
+  spec misses = chance.denominator.value() - hits
+  claim result.total.value() == chance.denominator.value() * @total.value()
+  claim result.weight_at(0) == hits * @total.value() + misses * @weight_at(0)
+  claim every minutes: Int {
+    if minutes > 0 { result.weight_at(minutes) == misses * @weight_at(minutes) }
+  }
+
+  otherwise = chance.denominator.checked_sub(chance.numerator) else panic("a chance is at most 1")
+  var weights = List.filled(@weights.size, Nat.zero())
+  weights[0] = chance.numerator.mul(@total)
+  add_scaled(edit weights, @weights, 0, otherwise)
+  Distribution { weights, total: chance.denominator.mul(@total) }
+}
+
 // Lists the minutes that can happen, from the fewest to the most.
 pub fn Distribution.outcomes(self) -> List<Outcome> {
   var outcomes = List<Outcome>()
@@ -100,6 +167,28 @@ fn add_up(weights: [Nat]) -> Nat {
   var sum = Nat.zero()
   for weight in weights { sum = sum.add(weight) }
   sum
+}
+
+// Adds `factor` times each of `weights` to the sum that's `shift` minutes later.
+fn add_scaled(edit sums: List<Nat>, weights: [Nat], shift: Size, factor: Nat) {
+  require shift + weights.size <= sums.size
+  claim sums.size == (old sums).size
+  claim sum_of(sums) == sum_of(old sums) + factor.value() * sum_of(weights)
+  claim every minutes: Int {
+    weight_in(sums, minutes)
+      == weight_in(old sums, minutes) + factor.value() * weight_in(weights, minutes - shift)
+  }
+
+  for at, weight in weights {
+    invariant sums.size == (old sums).size
+    invariant sum_of(sums) == sum_of(old sums) + factor.value() * sum_of(weights[..at])
+    invariant every minutes in 0..sums.size {
+      sums[minutes].value()
+        == (old sums)[minutes].value() + factor.value() * weight_in(weights[..at], minutes - shift)
+    }
+
+    if not weight.is_zero() { sums[at + shift] = sums[at + shift].add(factor.mul(weight)) }
+  }
 }
 
 fn times(weight: Nat, minutes: Size) -> Nat { weight.mul(Nat.from_u64(u64(minutes))) }

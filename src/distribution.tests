@@ -37,3 +37,21 @@ test "expected minutes" {
   expect sample().mean_above(30).is_zero()
   expect sample().mean_below(30).exact_text() == "125/6"
 }
+
+test "time that passes uses up the minutes, and stops at 0" {
+  expect sample().minus(0).listed() == "5=1/2 10=1/3 20=1/6"
+  expect sample().minus(10).listed() == "0=5/6 10=1/6"
+  expect sample().minus(each(20, 1000)).listed() == "0=1"
+}
+
+test "independent amounts add up" {
+  expect sample().plus(Distribution.certain(3)).listed() == "8=1/2 13=1/3 23=1/6"
+  expect sample().plus(sample()).listed() == "10=1/4 15=1/3 20=1/9 25=1/6 30=1/9 40=1/36"
+}
+
+test "a chance of taking no time at all" {
+  quarter = Fraction.parse("25%") else panic("that's a chance")
+  expect sample().or_zero(quarter).listed() == "0=1/4 5=3/8 10=1/4 20=1/8"
+  expect sample().or_zero(Fraction.whole(0)).listed() == sample().listed()
+  expect sample().or_zero(Fraction.whole(1)).listed() == "0=1"
+}
