@@ -1,6 +1,6 @@
 // The exact chances of a whole number of minutes, such as a visit's length or a backlog.
 import big { Nat }
-import ./fraction { Fraction }
+import ./fraction { Chance, Fraction }
 
 // The chance of `m` minutes is `weights[m]` out of `total`. With one denominator for them all, no
 // step has to reduce a fraction.
@@ -102,8 +102,7 @@ pub fn Distribution.plus(self, other: Distribution) -> Distribution {
 }
 
 // Returns a distribution that's 0 minutes with the given chance, and otherwise follows this one.
-pub fn Distribution.or_zero(self, chance: Fraction) -> Distribution {
-  require chance.numerator.compare(chance.denominator) <= 0
+pub fn Distribution.or_zero(self, chance: Chance) -> Distribution {
   spec hits = chance.numerator.value()
   spec misses = chance.denominator.value() - hits
   claim result.total.value() == chance.denominator.value() * @total.value()

@@ -4,8 +4,16 @@ import big { Nat }
 // A fraction that's 0 or more. It needn't be in lowest terms, so use `compare` and not `==`.
 pub data Fraction { numerator: Nat, denominator: Nat } where not denominator.is_zero()
 
+pub type Chance = Fraction where it.numerator.compare(it.denominator) <= 0
+
 pub fn Fraction.whole(number: Size) -> Fraction {
   Fraction { numerator: Nat.from_u64(u64(number)), denominator: Nat.from_u64(1) }
+}
+
+pub fn Fraction.one_in(count: Size) -> Fraction {
+  require count > 0
+
+  Fraction { numerator: Nat.from_u64(1), denominator: Nat.from_u64(u64(count)) }
 }
 
 // Reads a percentage such as "12.5%", or a fraction such as "1/3".
