@@ -1,0 +1,112 @@
+// Reads a whole template file, whose lines may come in any order, and checks that they fit
+// together.
+import ./fraction { Chance }
+import ./statement { Statement }
+import ./template { Entry, Length, Limit, Period, Template, TimeOfDay, VisitType, clock_text }
+
+const default_grid: Length = 5
+
+// There's no line number if the mistake is that a line is missing.
+pub data InvalidTemplate { line_number: Int?, message: Text }
+
+data Line { number: Int, statement: Statement }
+
+pub fn parse(text: Str) -> Template {
+  lines = parse_lines(text)
+  var template = read_settings(lines)
+  Template { ..template, entries: read_entries(lines, template) }
+}
+
+fn parse_lines(text: Str) -> List<Line> {
+  var lines = List<Line>()
+  for index, line in text.trim_prefix("\u{FEFF}").lines() {
+    parsed = statement.parse(line) catch mistake {
+      fail InvalidTemplate { line_number: index + 1, message: mistake.message }
+    }
+
+    if parsed is some(statement) { lines.push(Line { number: index + 1, statement }) }
+  }
+
+  lines
+}
+
+// Returns the template without its slots and breaks.
+fn read_settings(lines: [Line]) -> Template {
+  var session: Period? = none, long_wait: TimeOfDay? = none, chance: Chance? = none
+  var grid: Length? = none, visit_types = List<VisitType>()
+  for line in lines {
+    match line.statement {
+      :session(period) => set_once(edit session, period, line, "session")
+      :long_wait(minutes) => set_once(edit long_wait, minutes, line, "long-wait")
+      :limit(limit) => set_once(edit chance, limit, line, "limit")
+      :grid(minutes) => set_once(edit grid, minutes, line, "grid")
+      :visit(visit) => {
+        if visit_types.any(known => known.name == visit.name) {
+          fail line.mistake("there's already a visit type called \"{visit.name}\"")
+        }
+
+        visit_types.push(visit)
+      }
+      :slot(_, _) | :on_break(_) => {}
+    }
+  }
+
+  Template {
+    session: session else fail missing("session 08:00-12:00"),
+    limit: Limit {
+      long_wait: long_wait else fail missing("long-wait 15"),
+      chance: chance else fail missing("limit 25%"),
+    },
+    grid: grid else default_grid,
+    visit_types,
+    entries: [],
+  }
+}
+
+fn set_once<T>(edit setting: T?, take value: T, line: Line, keyword: Str) {
+  if setting is not none { fail line.mistake("there's already a {keyword} line") }
+  setting = value
+}
+
+// Returns the slots and breaks by time. Slots at the same time stay in the file's order.
+fn read_entries(lines: [Line], settings: Template) -> List<Entry> {
+  var entries = List<Entry>()
+  for line in lines {
+    if line.statement is not :on_break(period) { continue }
+    if period.start < settings.session.start or period.end > settings.session.end {
+      fail line.mistake("this break isn't within the session")
+    }
+
+    if entries.any(other => other.is_break_at(period.start) or period.has(other.time)) {
+      fail line.mistake("this break overlaps another")
+    }
+
+    entries.push(Entry { time: period.start, activity: :on_break(period.end - period.start) })
+  }
+
+  for line in lines {
+    if line.statement is not :slot(time, name) { continue }
+    visit = settings.visit_types.first_where(known => known.name == name)
+      else fail line.mistake("there's no visit type called \"{name}\"")
+    if not settings.session.has(time) {
+      fail line.mistake("{clock_text(time)} isn't within the session")
+    }
+
+    if entries.any(other => other.is_break_at(time)) {
+      fail line.mistake("{clock_text(time)} is during a break")
+    }
+
+    entries.push(Entry { time, activity: :visit(visit) })
+  }
+
+  entries.sort_by(entry => entry.time)
+  entries
+}
+
+fn Line.mistake(self, message: Str) -> InvalidTemplate {
+  InvalidTemplate { line_number: @number, message }
+}
+
+fn missing(example: Str) -> InvalidTemplate {
+  InvalidTemplate { line_number: none, message: "the template needs a line like: {example}" }
+}

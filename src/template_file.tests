@@ -1,0 +1,61 @@
+const settings = "session 8:00-12:00\nlong-wait 15\nlimit 25%\nvisit a 10\nvisit b 20\n"
+
+fn mistake_in(text: Str) -> Text {
+  _ = parse(text) catch e {
+    return if e.line_number is some(number) { "{number}: {e.message}" } else { e.message }
+  }
+
+  "no mistake"
+}
+
+fn entries_in(text: Str) -> Text {
+  parse(text).entries
+    .map(entry => match entry.activity {
+      :visit(visit) => "{clock_text(entry.time)} {visit.name}"
+      :on_break(length) => "{clock_text(entry.time)} break of {length}"
+    })
+    .join(", ")
+}
+
+test "settings are read" {
+  template = parse(settings)
+  expect template.session == Period { start: 480, end: 720 }
+  expect template.limit.long_wait == 15 and template.limit.chance.exact_text() == "1/4"
+  expect template.visit_types.map(visit => visit.name) == ["a", "b"]
+  expect template.grid == 5 and parse("{settings}grid 12").grid == 12
+}
+
+test "lines may come in any order, and a double booking keeps the file's" {
+  expect entries_in("slot 9:15 b\nbreak 9:00-9:15\nslot 8:00 a\nslot 9:15 a\n{settings}")
+    == "08:00 a, 09:00 break of 15, 09:15 b, 09:15 a"
+}
+
+test "a file from Windows is read" {
+  expect entries_in("\u{FEFF}{settings}slot 8:00 a\n".replace("\n", "\r\n")) == "08:00 a"
+}
+
+test "a setting is given exactly once" {
+  expect mistake_in("") == "the template needs a line like: session 08:00-12:00"
+  expect mistake_in("session 8:00-9:00\nlimit 5%") == "the template needs a line like: long-wait 15"
+  expect mistake_in("session 8:00-9:00\nlong-wait 5") == "the template needs a line like: limit 25%"
+  expect mistake_in("{settings}\n\nlimit 5%") == "8: there's already a limit line"
+  expect mistake_in("{settings}visit a 5") == "6: there's already a visit type called \"a\""
+}
+
+test "a slot has a known type, within the session and outside the breaks" {
+  expect mistake_in("{settings}slot 8:00") == "6: expected a line like: slot 08:00 review"
+  expect mistake_in("{settings}slot 8:00 c") == "6: there's no visit type called \"c\""
+  expect mistake_in("{settings}slot 7:59 a") == "6: 07:59 isn't within the session"
+  expect mistake_in("{settings}slot 12:00 a") == "6: 12:00 isn't within the session"
+  time = each("09:00", "09:14")
+  expect mistake_in("{settings}slot {time} a\nbreak 9:00-9:15") == "6: {time} is during a break"
+}
+
+test "breaks are within the session, and may touch but not overlap" {
+  expect mistake_in("{settings}break {each("7:55-8:05", "11:55-12:01")}")
+    == "6: this break isn't within the session"
+  period = each("8:50-9:01", "9:14-9:20", "9:05-9:10", "8:00-12:00")
+  expect mistake_in("{settings}break 9:00-9:15\nbreak {period}") == "7: this break overlaps another"
+  expect entries_in("{settings}break 9:00-12:00\nbreak 8:00-9:00")
+    == "08:00 break of 60, 09:00 break of 180"
+}
