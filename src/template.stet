@@ -31,6 +31,36 @@ pub data Template {
 
 pub fn Period.has(self, time: Int) -> Bool { @start <= time < @end }
 
+// Returns the minutes of the clinician's time that this slot or break takes.
+pub fn Entry.duration(self) -> Distribution {
+  claim @has_duration(result)
+
+  match @activity {
+    :visit(visit) => visit.lengths.or_zero(visit.no_show)
+    :on_break(length) => Distribution.certain(length)
+  }
+}
+
+// A break takes its whole length. A no-show takes no time, and a patient who comes takes one of the
+// visit's lengths.
+pub spec fn Entry.has_duration(self, duration: Distribution) -> Bool {
+  match @activity {
+    :on_break(length) => duration.weight_at(length) == duration.total.value()
+    :visit(visit) => {
+      misses = visit.no_show.numerator.value()
+      comes = visit.no_show.denominator.value() - misses
+      duration.total.value() == (misses + comes) * visit.lengths.total.value()
+        and duration.weight_at(0)
+          == misses * visit.lengths.total.value() + comes * visit.lengths.weight_at(0)
+        and every minutes: Int {
+          if minutes > 0 {
+            duration.weight_at(minutes) == comes * visit.lengths.weight_at(minutes)
+          }
+        }
+    }
+  }
+}
+
 pub fn Entry.is_break_at(self, time: TimeOfDay) -> Bool {
   @activity is :on_break(length) and @time <= time < @time + length
 }

@@ -1,0 +1,31 @@
+import ./template_file
+
+const settings = "session 8:00-9:00\nlong-wait 5\nlimit 25%\n"
+
+fn forecast_of(lines: Str) -> Forecast { Forecast.of(template_file.parse(settings + lines)) }
+
+fn waits(lines: Str) -> List<Text> {
+  forecast_of(lines).turns.map(turn => {
+    turn.wait.outcomes().map(each => "{each.minutes}={each.chance.exact_text()}").join(" ")
+  })
+}
+
+test "a backlog is carried from slot to slot" {
+  expect waits("visit a 10 20\nslot 8:00 a\nslot 8:15 a\nslot 8:30 a")
+    == ["0=1", "0=1/2 5=1/2", "0=1/2 5=1/4 10=1/4"]
+}
+
+test "a visit that ends early doesn't let the next one start early" {
+  expect waits("visit a 5\nvisit b 20\nslot 8:00 a\nslot 8:15 b\nslot 8:30 a")
+    == ["0=1", "0=1", "5=1"]
+}
+
+test "double bookings are seen one after the other, and a no-show takes no time" {
+  expect waits("visit a 10 no-show 25%\nslot 8:00 a\nslot 8:00 a\nslot 8:00 a")
+    == ["0=1", "0=1/4 10=3/4", "0=1/16 10=3/8 20=9/16"]
+}
+
+test "a late break is taken in full" {
+  expect waits("visit a 10 20\nslot 8:00 a\nbreak 8:15-8:30\nslot 8:30 a")
+    == ["0=1", "0=1/2 5=1/2", "0=1/2 5=1/2"]
+}
