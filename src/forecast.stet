@@ -1,6 +1,7 @@
 // Carries the exact distribution of backlog from each slot or break to the next.
 import ./distribution { Distribution, weight_of_sum }
-import ./template { Entry, Period, Template, TimeOfDay }
+import ./fraction { Fraction }
+import ./template { Entry, Limit, Period, Template, TimeOfDay }
 
 // How one slot or break may go. Its minutes count from the entry's own time.
 pub type Turn {
@@ -67,6 +68,55 @@ pub fn Forecast.push(edit self, entry: Entry) {
   duration = entry.duration()
   backlog = wait.plus(duration)
   @turns.push(Frozen.of(Turn { entry, wait, duration, backlog }))
+}
+
+// Returns the chance of a long wait for a patient who comes.
+pub fn Turn.long_wait_chance(self, limit: Limit) -> Fraction { @wait.chance_above(limit.long_wait) }
+
+// A late break keeps no patient waiting by itself, so only slots can be over the limit.
+pub fn Turn.is_within(self, limit: Limit) -> Bool {
+  claim result == @keeps(limit)
+
+  @entry.activity is :on_break(_) or @long_wait_chance(limit).compare(limit.chance) <= 0
+}
+
+pub spec fn Turn.keeps(self, limit: Limit) -> Bool {
+  long_waits = @wait.total.value() - @wait.weight_up_to(limit.long_wait)
+  @entry.activity is :on_break(_)
+    or long_waits * limit.chance.denominator.value()
+      <= limit.chance.numerator.value() * @wait.total.value()
+}
+
+// Returns the minutes from the session's start to its first slot or break.
+pub fn Forecast.opening_idle(self) -> Size {
+  (@turns.first()?.entry.time else @session.end) - @session.start
+}
+
+// Returns the expected idle minutes between this turn and the next, or the session's end.
+pub fn Forecast.idle_after(self, at: Size) -> Fraction {
+  next = @turns.get(at + 1)?.entry.time else @session.end
+  @turns[at].backlog.mean_below(@turns[at].minutes_until(next))
+}
+
+// Returns the expected minutes of this turn that fall after the session's end.
+pub fn Forecast.overtime_in(self, at: Size) -> Fraction {
+  turn = @turns[at]
+  left = turn.minutes_until(@session.end)
+  turn.backlog.mean_above(left).checked_sub(turn.wait.mean_above(left))
+    else panic("a turn doesn't end before it starts")
+}
+
+// Returns the expected idle minutes in the whole session.
+pub fn Forecast.idle(self) -> Fraction {
+  var sum = Fraction.whole(@opening_idle())
+  for at in 0..@turns.size { sum = sum.add(@idle_after(at)) }
+  sum
+}
+
+// Returns the expected minutes by which the last turn ends after the session.
+pub fn Forecast.overtime(self) -> Fraction {
+  last = @turns.last() else return Fraction.whole(0)
+  last.backlog.mean_above(last.minutes_until(@session.end))
 }
 
 fn Turn.minutes_until(self, time: TimeOfDay) -> Size {

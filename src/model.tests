@@ -1,0 +1,149 @@
+// A slow, plain model of a small clinic. It plays out every possible day a minute at a time, and
+// shares no code with the program. Its session runs from 00:00 to 00:16.
+const session_end = 16
+
+// Every chance and expected value is a whole number of parts, of which this many make 1.
+const one = 1 << 40
+
+type Time = Int where 0 <= it < session_end
+type Minutes = Int where 1 <= it <= 7
+type Quarters = Int where 0 <= it <= 4
+type LongWait = Int where 0 <= it <= 6
+type TypeNumber = Int where 0 <= it <= 1
+type Slots = List<(Time, TypeNumber)> where it.size <= 5
+
+data VisitType { first: Minutes, first_chance: Quarters, second: Minutes, no_show: Quarters }
+
+pub data Clinic {
+  types: [VisitType; 2],
+  slots: Slots,
+  rest: (Time, Minutes)?,
+  long_wait: LongWait,
+  limit: Quarters,
+  grid: Minutes,
+}
+
+// The break is the booking with no visit type.
+pub data Booking { time: Int, type_number: Int? }
+
+pub data TurnOdds {
+  is_slot: Bool,
+  waits: Map<Int, Int> = Map(),
+  long_wait: Int = 0,
+  idle: Int = 0,
+  overtime: Int = 0,
+}
+
+pub data Odds { turns: List<TurnOdds>, idle: Int = 0, overtime: Int = 0 }
+
+// One way that the day can go: the minutes that each booking takes.
+data Day { minutes: List<Int>, chance: Int }
+
+pub fn exact_text(parts: Int) -> Text {
+  common = parts.gcd(one)
+  if common == one { "{parts / one}" } else { "{parts / common}/{one / common}" }
+}
+
+fn Clinic.break_period(self) -> (Int, Int) {
+  (start, length) = @rest else return (0, 0)
+  (start, min(start + length, session_end))
+}
+
+fn Clinic.is_break(self, time: Int) -> Bool { @break_period().0 <= time < @break_period().1 }
+
+// The program refuses a slot during a break, so those are left out.
+fn Clinic.open_slots(self) -> List<Booking> {
+  @slots
+    .filter(slot => not @is_break(slot.0))
+    .map(slot => Booking { time: slot.0, type_number: slot.1 })
+}
+
+pub fn Clinic.bookings(self) -> List<Booking> {
+  var bookings = @open_slots()
+  if @rest is some((time, _)) { bookings.push(Booking { time, type_number: none }) }
+  bookings.sorted_by(booking => booking.time)
+}
+
+pub fn Clinic.text(self) -> Text {
+  var text =
+    "session 0:00-0:{session_end}\nlong-wait {@long_wait}\nlimit {@limit}/4\ngrid {@grid}\n"
+  for number, visit in @types {
+    text.add("visit type{number} {visit.first}={visit.first_chance * 25}% ")
+    text.add("{visit.second}={4 - visit.first_chance}/4 no-show {visit.no_show * 25}%\n")
+  }
+
+  for slot in @open_slots() {
+    text.add("slot 0:{slot.time.zero_pad(2)} type{slot.type_number else panic("it's a slot")}\n")
+  }
+
+  (start, end) = @break_period()
+  if @rest is not none {
+    text.add("break 0:{start.zero_pad(2)}-0:{end.zero_pad(2)}\n")
+  }
+
+  text
+}
+
+pub fn Clinic.accepts(self, turn: TurnOdds) -> Bool {
+  not turn.is_slot or turn.long_wait * 4 <= @limit * one
+}
+
+// Lists the minutes that a booking may take, each with its chance in sixteenths.
+fn Clinic.choices(self, booking: Booking) -> List<(Int, Int)> {
+  number = booking.type_number else return [(@break_period().1 - @break_period().0, 16)]
+  visit = @types[number]
+  comes = 4 - visit.no_show
+  [
+    (0, visit.no_show * 4),
+    (visit.first, comes * visit.first_chance),
+    (visit.second, comes * (4 - visit.first_chance)),
+  ]
+}
+
+fn Clinic.days(self, bookings: [Booking]) -> List<Day> {
+  var days: List<Day> = [Day { minutes: [], chance: one }]
+  for booking in bookings {
+    days = days.flat_map(day => {
+      @choices(booking).map(((minutes, sixteenths)) => Day {
+        minutes: day.minutes + [minutes],
+        chance: day.chance / 16 * sixteenths,
+      })
+    })
+  }
+
+  days.filter(day => day.chance > 0)
+}
+
+pub fn Clinic.play(self, bookings: [Booking]) -> Odds {
+  var odds = Odds {
+    turns: bookings.map(booking => TurnOdds { is_slot: booking.type_number is not none }),
+  }
+
+  for day in @days(bookings) {
+    var clock = 0
+    for at, booking in bookings {
+      odds.stand_idle(edit clock, until: booking.time, next: at, chance: day.chance)
+      edit turn = odds.turns[at]
+      wait = clock - booking.time
+      turn.waits.get_or_insert(wait, 0) += day.chance
+      if wait > @long_wait { turn.long_wait += day.chance }
+      for _ in 0..day.minutes[at] {
+        if clock >= session_end { turn.overtime += day.chance }
+        clock += 1
+      }
+    }
+
+    odds.stand_idle(edit clock, until: session_end, next: bookings.size, chance: day.chance)
+    odds.overtime += (clock - session_end) * day.chance
+  }
+
+  odds
+}
+
+fn Odds.stand_idle(edit self, edit clock: Int, until: Int, next: Int, chance: Int) {
+  while clock < until {
+    @idle += chance
+    if next > 0 { @turns[next - 1].idle += chance }
+    clock += 1
+  }
+}
