@@ -77,12 +77,12 @@ pub fn Turn.long_wait_chance(self, limit: Limit) -> Fraction { @wait.chance_abov
 pub fn Turn.is_within(self, limit: Limit) -> Bool {
   claim result == @keeps(limit)
 
-  @entry.activity is :on_break(_) or @long_wait_chance(limit).compare(limit.chance) <= 0
+  not @entry.is_slot() or @long_wait_chance(limit).compare(limit.chance) <= 0
 }
 
 pub spec fn Turn.keeps(self, limit: Limit) -> Bool {
   long_waits = @wait.total.value() - @wait.weight_up_to(limit.long_wait)
-  @entry.activity is :on_break(_)
+  not @entry.is_slot()
     or long_waits * limit.chance.denominator.value()
       <= limit.chance.numerator.value() * @wait.total.value()
 }
@@ -92,10 +92,14 @@ pub fn Forecast.opening_idle(self) -> Size {
   (@turns.first()?.entry.time else @session.end) - @session.start
 }
 
-// Returns the expected idle minutes between this turn and the next, or the session's end.
+// Returns the minutes from this turn's time to the next one's, or to the session's end.
+pub fn Forecast.minutes_allowed(self, at: Size) -> Size {
+  @turns[at].minutes_until(@turns.get(at + 1)?.entry.time else @session.end)
+}
+
+// Returns how many of the minutes allowed for this turn are expected to be idle.
 pub fn Forecast.idle_after(self, at: Size) -> Fraction {
-  next = @turns.get(at + 1)?.entry.time else @session.end
-  @turns[at].backlog.mean_below(@turns[at].minutes_until(next))
+  @turns[at].backlog.mean_below(@minutes_allowed(at))
 }
 
 // Returns the expected minutes of this turn that fall after the session's end.

@@ -61,6 +61,8 @@ pub spec fn Entry.has_duration(self, duration: Distribution) -> Bool {
   }
 }
 
+pub fn Entry.is_slot(self) -> Bool { @activity is :visit(_) }
+
 pub fn Entry.is_break_at(self, time: TimeOfDay) -> Bool {
   @activity is :on_break(length) and @time <= time < @time + length
 }

@@ -1,0 +1,31 @@
+import ./template_file
+
+fn report_of(lines: Str) -> Text {
+  write(template_file.parse("session 8:00-8:40\nlong-wait 0\nlimit 25%\n{lines}"))
+}
+
+fn chance(text: Str) -> Fraction { Fraction.parse(text) else panic("that's a chance") }
+
+test "the table has a row for each slot and break, and for an unbooked start" {
+  table_text = """
+    Time   Visit       Allowed  Takes  Wait  Long wait  Idle  Overtime
+    08:00  (unbooked)                                    5.0
+    08:05  review           15   15.0   0.0       0.0%   2.5       0.0
+    08:20  (break)           5    5.0   2.5              0.0       0.0
+    08:25  review           15   15.0   2.5      50.0%   1.3       3.8  over limit
+    Total                                                8.8       3.8
+
+    1 slot is over the limit.
+    """
+  expect report_of("visit review 10 20\nslot 8:05 review\nbreak 8:20-8:25\nslot 8:25 review")
+    .contains(table_text)
+}
+
+test "rounding never makes a chance look impossible or certain" {
+  expect ["0%", "0.01%", "0.05%", "99.94%", "99.99%", "100%"].map(text => chance_text(chance(text)))
+    == ["0.0%", "<0.1%", "0.1%", "99.9%", ">99.9%", "100.0%"]
+}
+
+test "a visit type's name can't control the terminal" {
+  expect not report_of("visit \u{1b}[2J 10\nslot 8:00 \u{1b}[2J").contains("\u{1b}")
+}
