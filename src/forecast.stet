@@ -57,8 +57,16 @@ pub spec fn Forecast.covers(self, entries: [Entry]) -> Bool {
   @turns.size == entries.size and every i, entry in entries { @turns[i].entry == entry }
 }
 
+// Returns the forecast for just the first `count` entries, which later ones don't affect.
+pub fn Forecast.first(self, count: Size) -> Forecast {
+  Forecast { session: @session, turns: copy @turns[..count] }
+}
+
 // Adds the next slot or break, which can't be earlier than the last.
 pub fn Forecast.push(edit self, entry: Entry) {
+  claim @turns.size == (old @turns).size + 1 and @turns[@turns.size - 1].entry == entry
+  claim every i, turn in old @turns { identical(@turns[i], turn) }
+
   wait = if @turns.last() is some(previous) {
     previous.backlog.minus(previous.minutes_until(entry.time))
   } else {
@@ -121,6 +129,29 @@ pub fn Forecast.idle(self) -> Fraction {
 pub fn Forecast.overtime(self) -> Fraction {
   last = @turns.last() else return Fraction.whole(0)
   last.backlog.mean_above(last.minutes_until(@session.end))
+}
+
+// Returns the highest chance of a long wait in any slot.
+pub fn Forecast.worst_chance(self, limit: Limit) -> Fraction {
+  var worst = Fraction.whole(0)
+  for turn in @turns {
+    chance = turn.long_wait_chance(limit)
+    if turn.entry.is_slot() and chance.compare(worst) > 0 { worst = chance }
+  }
+
+  worst
+}
+
+// Returns the expected minutes that all of the patients wait. A no-show doesn't wait.
+pub fn Forecast.total_wait(self) -> Fraction {
+  var sum = Fraction.whole(0)
+  for turn in @turns {
+    if turn.entry.activity is :visit(visit) {
+      sum = sum.add(turn.wait.mean().mul(visit.show_chance()))
+    }
+  }
+
+  sum
 }
 
 fn Turn.minutes_until(self, time: TimeOfDay) -> Size {

@@ -59,4 +59,6 @@ test "every figure matches a model that plays out each possible day" (clinic: mo
 
   expect forecast.idle().exact_text() == model.exact_text(odds.idle)
   expect forecast.overtime().exact_text() == model.exact_text(odds.overtime)
+  expect forecast.total_wait().exact_text() == model.exact_text(odds.total_wait)
+  expect forecast.worst_chance(template.limit).exact_text() == model.exact_text(odds.worst_chance())
 }

@@ -34,7 +34,7 @@ pub data TurnOdds {
   overtime: Int = 0,
 }
 
-pub data Odds { turns: List<TurnOdds>, idle: Int = 0, overtime: Int = 0 }
+pub data Odds { turns: List<TurnOdds>, idle: Int = 0, overtime: Int = 0, total_wait: Int = 0 }
 
 // One way that the day can go: the minutes that each booking takes.
 data Day { minutes: List<Int>, chance: Int }
@@ -127,6 +127,7 @@ pub fn Clinic.play(self, bookings: [Booking]) -> Odds {
       wait = clock - booking.time
       turn.waits.get_or_insert(wait, 0) += day.chance
       if wait > @long_wait { turn.long_wait += day.chance }
+      if turn.is_slot and day.minutes[at] > 0 { odds.total_wait += wait * day.chance }
       for _ in 0..day.minutes[at] {
         if clock >= session_end { turn.overtime += day.chance }
         clock += 1
@@ -146,4 +147,25 @@ fn Odds.stand_idle(edit self, edit clock: Int, until: Int, next: Int, chance: In
     if next > 0 { @turns[next - 1].idle += chance }
     clock += 1
   }
+}
+
+pub fn Odds.worst_chance(self) -> Int {
+  @turns.filter(turn => turn.is_slot).map(turn => turn.long_wait).max() else 0
+}
+
+// Returns the time of the best extra booking of this type, by playing out every one.
+pub fn Clinic.best_extra_time(self, type_number: Int) -> Int? {
+  visit = @types[type_number]
+  average_in_quarters = visit.first * visit.first_chance + visit.second * (4 - visit.first_chance)
+  var allowed = List<(Int, Int)>()
+  for time in 0..session_end {
+    if time % @grid != 0 or @is_break(time) { continue }
+    if time * 4 + average_in_quarters > session_end * 4 { continue }
+    odds = @play((@bookings() + [Booking { time, type_number }]).sorted_by(booking => booking.time))
+    if odds.turns.all(turn => @accepts(turn)) {
+      allowed.push((odds.total_wait + odds.overtime, time))
+    }
+  }
+
+  allowed.min()?.1
 }

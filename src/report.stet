@@ -1,14 +1,20 @@
 // Writes a forecast for people to read.
 import unicode { Align }
+import ./advice
 import ./forecast { Forecast, Turn }
 import ./fraction { Fraction }
-import ./template { Limit, Template, clock_text }
+import ./template { Entry, Limit, Template, clock_text }
 
 pub fn write(template: Template) -> Text {
   forecast = Forecast.of(template)
-  [heading(template), slot_table(forecast, template.limit), verdict(forecast, template.limit)].join(
-    "\n"
-  )
+  sections = [
+    heading(template),
+    slot_table(forecast, template.limit),
+    verdict(forecast, template.limit),
+    advice_table(forecast, template),
+  ]
+
+  sections.join("\n")
 }
 
 fn heading(template: Template) -> Text {
@@ -29,7 +35,7 @@ fn slot_table(forecast: Forecast, limit: Limit) -> Text {
   for at, turn in forecast.turns {
     var row: List<Text> = [
       clock_text(turn.entry.time),
-      label(turn),
+      label(turn.entry),
       "{forecast.minutes_allowed(at)}",
       minutes_text(turn.duration.mean()),
       minutes_text(turn.wait.mean()),
@@ -61,8 +67,37 @@ fn verdict(forecast: Forecast, limit: Limit) -> Text {
   }
 }
 
-fn label(turn: Turn) -> Text {
-  match turn.entry.activity {
+// Each row is the whole session after that change alone.
+fn advice_table(forecast: Forecast, template: Template) -> Text {
+  var rows: List<List<Text>> = [
+    ["One change", "Best place", "Worst slot", "Total wait", "Idle", "Overtime"],
+    summary_row("none", "", forecast, template.limit),
+  ]
+
+  for visit in template.visit_types {
+    name = "extra {visit.name}"
+    rows.push(match advice.best_extra(forecast, visit, template.grid, template.limit) {
+      some(extra) => summary_row(name, clock_text(extra.entry.time), extra.forecast, template.limit)
+      none => [name, "no room"]
+    })
+  }
+
+  unicode.format_table(rows, [:left, :left, :right, :right, :right, :right])
+}
+
+fn summary_row(change: Str, place: Str, forecast: Forecast, limit: Limit) -> List<Text> {
+  [
+    change,
+    place,
+    chance_text(forecast.worst_chance(limit)),
+    minutes_text(forecast.total_wait()),
+    minutes_text(forecast.idle()),
+    minutes_text(forecast.overtime()),
+  ]
+}
+
+fn label(entry: Entry) -> Text {
+  match entry.activity {
     :visit(visit) => visit.name
     :on_break(_) => "(break)"
   }

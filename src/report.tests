@@ -29,3 +29,14 @@ test "rounding never makes a chance look impossible or certain" {
 test "a visit type's name can't control the terminal" {
   expect not report_of("visit \u{1b}[2J 10\nslot 8:00 \u{1b}[2J").contains("\u{1b}")
 }
+
+test "each visit type gets a place for an extra booking, or is told that there's none" {
+  advice_text = """
+    One change   Best place  Worst slot  Total wait  Idle  Overtime
+    none                           0.0%         0.0  15.0       0.0
+    extra short  08:00             0.0%         0.0  10.0       0.0
+    extra long   no room
+    """
+  expect report_of("visit short 5\nvisit long 20\nslot 8:10 short\nslot 8:20 long")
+    .contains(advice_text)
+}

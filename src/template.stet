@@ -1,6 +1,6 @@
 // An appointment template: one clinician's session, with its slots and breaks.
 import ./distribution { Distribution }
-import ./fraction { Chance }
+import ./fraction { Chance, Fraction }
 
 pub const minutes_per_day = 24 * 60
 
@@ -30,6 +30,10 @@ pub data Template {
     every entry in entries { session.has(entry.time) }
 
 pub fn Period.has(self, time: Int) -> Bool { @start <= time < @end }
+
+pub fn VisitType.show_chance(self) -> Fraction {
+  Fraction.whole(1).checked_sub(@no_show) else panic("a chance is at most 1")
+}
 
 // Returns the minutes of the clinician's time that this slot or break takes.
 pub fn Entry.duration(self) -> Distribution {

@@ -1,0 +1,50 @@
+import ./model
+import ./template { clock_text }
+import ./template_file
+
+// Returns the best time for an extra booking of the template's first visit type.
+fn extra_time(text: Str) -> Text? {
+  template = template_file.parse(text)
+  extra =
+    try best_extra(Forecast.of(template), template.visit_types[0], template.grid, template.limit)
+  clock_text(extra.entry.time)
+}
+
+test "an extra booking takes the earliest place that delays nobody" {
+  text = "session 8:00-9:00\nlong-wait 0\nlimit 100%\nvisit a 10\nslot 8:00 a\nslot 8:15 a\n"
+  expect extra_time(text) == "08:25"
+  expect extra_time("{text}grid 20") == "08:40"
+  expect extra_time("{text}break 8:25-8:45") == "08:45"
+}
+
+test "a chance that equals the limit is within it, and the least bit more isn't" {
+  text = "session 8:00-8:10\nlong-wait 0\nvisit a 10 no-show 75%\nslot 8:00 a\n"
+  expect extra_time("{text}limit 25%") == "08:00"
+  expect extra_time("{text}limit 24.999999999999999999999%") is none
+}
+
+test "an extra booking that's on time itself can't put a later slot over the limit" {
+  text = "session 8:00-8:20\nlong-wait 0\nlimit 0%\nslot 8:10 a\n"
+  expect extra_time("{text}visit a 10") == "08:00"
+  expect extra_time("{text}visit a 11") is none
+}
+
+test "an extra booking's average length fits before the session ends" {
+  text = "long-wait 0\nlimit 0%\nvisit a 5 15\nslot 8:00 a\n"
+  expect extra_time("{text}session 8:00-8:25") == "08:15"
+  expect extra_time("{text}session 8:00-8:24") is none
+}
+
+test "nothing is suggested while any slot is already over the limit" {
+  expect extra_time(
+    "session 8:00-12:00\nlong-wait 0\nlimit 0%\nvisit a 5\nslot 9:00 a\nslot 9:00 a"
+  ) is none
+}
+
+test "the best extra booking matches the model's" (clinic: model.Clinic) {
+  template = template_file.parse(clinic.text())
+  for number, visit in template.visit_types {
+    extra = best_extra(Forecast.of(template), visit, template.grid, template.limit)
+    expect extra.map(change => Int(change.entry.time)) == clinic.best_extra_time(number)
+  }
+}
