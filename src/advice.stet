@@ -69,5 +69,35 @@ fn try_extra(current: Forecast, entry: Entry, limit: Limit) -> Change? {
   Change { entry, at, forecast }
 }
 
+// Tries leaving each slot unbooked, and returns the one that eases the session most, and the
+// earliest if there's a tie. Returns none if no gap would help.
+pub fn best_gap(current: Forecast, limit: Limit) -> Change? {
+  var best: Change? = none, least = Strain.of(current, limit)
+  for at, turn in current.turns {
+    if not turn.entry.is_slot() { continue }
+    var forecast = current.first(at)
+    for later in current.turns[at + 1..] { forecast.push(later.entry) }
+    strain = Strain.of(forecast, limit)
+    if strain.is_less_than(least) {
+      best = Change { entry: turn.entry, at, forecast }
+      least = strain
+    }
+  }
+
+  best
+}
+
+// What a gap is meant to ease: first the worst slot's chance of a long wait, and then the delay.
+data Strain { worst_chance: Fraction, delay: Fraction }
+
+fn Strain.of(forecast: Forecast, limit: Limit) -> Strain {
+  Strain { worst_chance: forecast.worst_chance(limit), delay: delay(forecast) }
+}
+
+fn Strain.is_less_than(self, other: Strain) -> Bool {
+  order = @worst_chance.compare(other.worst_chance)
+  order < 0 or (order == 0 and @delay.compare(other.delay) < 0)
+}
+
 // The expected minutes of waiting and of overtime, together.
 fn delay(forecast: Forecast) -> Fraction { forecast.total_wait().add(forecast.overtime()) }

@@ -48,3 +48,29 @@ test "the best extra booking matches the model's" (clinic: model.Clinic) {
     expect extra.map(change => Int(change.entry.time)) == clinic.best_extra_time(number)
   }
 }
+
+fn gap_time(lines: Str) -> Text? {
+  template = template_file.parse("session 8:00-9:00\nlong-wait 5\nlimit 0%\nvisit a 10\n{lines}")
+  gap = try best_gap(Forecast.of(template), template.limit)
+  clock_text(gap.entry.time)
+}
+
+test "a gap removes a long wait before it saves minutes" {
+  // Leaving out 08:55 would save 25 minutes of overtime, but 08:00 is what makes someone wait.
+  expect gap_time("visit b 30\nslot 8:00 a\nslot 8:04 a\nslot 8:55 b") == "08:00"
+  expect gap_time("visit b 30\nslot 8:00 a\nslot 8:05 a\nslot 8:55 b") == "08:55"
+}
+
+test "a break is never given up for a gap" {
+  expect gap_time("slot 8:09 a\nbreak 8:10-8:30\nslot 8:30 a\nslot 8:40 a") == "08:09"
+}
+
+test "no gap is suggested if nobody can wait and there's no overtime" {
+  expect gap_time(each("", "slot 8:00 a\nslot 8:10 a")) is none
+}
+
+test "the best gap matches the model's" (clinic: model.Clinic) {
+  template = template_file.parse(clinic.text())
+  gap = best_gap(Forecast.of(template), template.limit)
+  expect gap.map(change => Int(change.at)) == clinic.best_gap_position()
+}

@@ -169,3 +169,20 @@ pub fn Clinic.best_extra_time(self, type_number: Int) -> Int? {
 
   allowed.min()?.1
 }
+
+// Returns the position of the best booking to leave out, by playing the day without each one.
+pub fn Clinic.best_gap_position(self) -> Int? {
+  bookings = @bookings()
+  before = @play(bookings)
+  var helpful = List<((Int, Int), Int)>()
+  for at, booking in bookings {
+    odds = @play(bookings[..at] + bookings[at + 1..])
+    strain = (odds.worst_chance(), odds.total_wait + odds.overtime)
+    if booking.type_number is not none
+        and strain < (before.worst_chance(), before.total_wait + before.overtime) {
+      helpful.push((strain, at))
+    }
+  }
+
+  helpful.min()?.1
+}

@@ -82,6 +82,14 @@ fn advice_table(forecast: Forecast, template: Template) -> Text {
     })
   }
 
+  rows.push(match advice.best_gap(forecast, template.limit) {
+    some(gap) => {
+      place = "{clock_text(gap.entry.time)} {label(gap.entry)}"
+      summary_row("gap", place, gap.forecast, template.limit)
+    }
+    none => ["gap", "not needed"]
+  })
+
   unicode.format_table(rows, [:left, :left, :right, :right, :right, :right])
 }
 

@@ -36,7 +36,13 @@ test "each visit type gets a place for an extra booking, or is told that there's
     none                           0.0%         0.0  15.0       0.0
     extra short  08:00             0.0%         0.0  10.0       0.0
     extra long   no room
+    gap          not needed
     """
   expect report_of("visit short 5\nvisit long 20\nslot 8:10 short\nslot 8:20 long")
     .contains(advice_text)
+}
+
+test "a gap names the slot to leave unbooked" {
+  expect report_of("visit short 5\nvisit long 20\nslot 8:00 long\nslot 8:10 short\nslot 8:15 short")
+    .contains("gap          08:00 long        0.0%         0.0  30.0       0.0\n")
 }
