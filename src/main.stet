@@ -2,12 +2,14 @@
 import cli
 import io
 import system
+import ./notation { Notation }
 import ./report
 import ./template_file { InvalidTemplate }
 
 // Prints the exact waiting odds for each slot of a clinic's appointment template.
 data Options {
   file: cli.File?,  // the template, which is otherwise read from standard input
+  exact: Bool,      // print fractions in place of rounded numbers
 }
 
 Options is cli.Cli { file as "FILE" }
@@ -28,7 +30,8 @@ fn main() -> u8 {
     return report_error(invalid_template_code, explain(e))
   }
 
-  io.with_stdout(add => add(report.write(template))) catch e {
+  notation: Notation = if options.exact { :exact } else { :rounded }
+  io.with_stdout(add => add(report.write(template, notation))) catch e {
     return report_error(lost_output_code, "the output is incomplete: {e}")
   }
 

@@ -20,6 +20,10 @@ test "the example is read from a file or from standard input" with scenarios {
   })
 }
 
+test "--exact prints fractions" with scenarios {
+  with_tool(() => expect run_command("--exact morning.txt").stdout.contains("a chance of 3/10."))
+}
+
 test "a mistake in the template exits with 1" with scenarios {
   with_tool(() => {
     expect run_command("", input: "\nlimit 25") == CommandResult {

@@ -1,34 +1,35 @@
 // Writes a forecast for people to read.
 import unicode { Align }
 import ./advice
-import ./forecast { Forecast, Turn }
+import ./forecast { Forecast }
 import ./fraction { Fraction }
+import ./notation { Notation }
 import ./template { Entry, Limit, Template, clock_text }
 
-pub fn write(template: Template) -> Text {
+pub fn write(template: Template, notation: Notation) -> Text {
   forecast = Forecast.of(template)
   sections = [
-    heading(template),
-    slot_table(forecast, template.limit),
+    heading(template, notation),
+    slot_table(forecast, template.limit, notation),
     verdict(forecast, template.limit),
-    advice_table(forecast, template),
+    advice_table(forecast, template, notation),
   ]
 
   sections.join("\n")
 }
 
-fn heading(template: Template) -> Text {
+fn heading(template: Template, notation: Notation) -> Text {
   "Session {clock_text(template.session.start)}-{clock_text(template.session.end)}. "
     + "A long wait is more than {template.limit.long_wait.with_noun("minute", "minutes")}. "
-    + "The limit is a chance of {chance_text(template.limit.chance)}.\n"
+    + "The limit is a chance of {notation.chance(template.limit.chance)}.\n"
 }
 
-fn slot_table(forecast: Forecast, limit: Limit) -> Text {
+fn slot_table(forecast: Forecast, limit: Limit, notation: Notation) -> Text {
   var rows: List<List<Text>> = [
     ["Time", "Visit", "Allowed", "Takes", "Wait", "Long wait", "Idle", "Overtime"],
   ]
   if forecast.opening_idle() > 0 {
-    idle = minutes_text(Fraction.whole(forecast.opening_idle()))
+    idle = notation.minutes(Fraction.whole(forecast.opening_idle()))
     rows.push([clock_text(forecast.session.start), "(unbooked)", "", "", "", "", idle])
   }
 
@@ -37,11 +38,11 @@ fn slot_table(forecast: Forecast, limit: Limit) -> Text {
       clock_text(turn.entry.time),
       label(turn.entry),
       "{forecast.minutes_allowed(at)}",
-      minutes_text(turn.duration.mean()),
-      minutes_text(turn.wait.mean()),
-      if turn.entry.is_slot() { chance_text(turn.long_wait_chance(limit)) } else { "" },
-      minutes_text(forecast.idle_after(at)),
-      minutes_text(forecast.overtime_in(at)),
+      notation.minutes(turn.duration.mean()),
+      notation.minutes(turn.wait.mean()),
+      if turn.entry.is_slot() { notation.chance(turn.long_wait_chance(limit)) } else { "" },
+      notation.minutes(forecast.idle_after(at)),
+      notation.minutes(forecast.overtime_in(at)),
     ]
     if not turn.is_within(limit) { row.push("over limit") }
     rows.push(row)
@@ -54,8 +55,8 @@ fn slot_table(forecast: Forecast, limit: Limit) -> Text {
     "",
     "",
     "",
-    minutes_text(forecast.idle()),
-    minutes_text(forecast.overtime()),
+    notation.minutes(forecast.idle()),
+    notation.minutes(forecast.overtime()),
   ])
   unicode.format_table(rows, [:left, :left, :right, :right, :right, :right, :right, :right])
 }
@@ -68,16 +69,17 @@ fn verdict(forecast: Forecast, limit: Limit) -> Text {
 }
 
 // Each row is the whole session after that change alone.
-fn advice_table(forecast: Forecast, template: Template) -> Text {
+fn advice_table(forecast: Forecast, template: Template, notation: Notation) -> Text {
   var rows: List<List<Text>> = [
     ["One change", "Best place", "Worst slot", "Total wait", "Idle", "Overtime"],
-    summary_row("none", "", forecast, template.limit),
+    summary_row("none", "", forecast, template.limit, notation),
   ]
 
   for visit in template.visit_types {
     name = "extra {visit.name}"
     rows.push(match advice.best_extra(forecast, visit, template.grid, template.limit) {
-      some(extra) => summary_row(name, clock_text(extra.entry.time), extra.forecast, template.limit)
+      some(extra) =>
+        summary_row(name, clock_text(extra.entry.time), extra.forecast, template.limit, notation)
       none => [name, "no room"]
     })
   }
@@ -85,7 +87,7 @@ fn advice_table(forecast: Forecast, template: Template) -> Text {
   rows.push(match advice.best_gap(forecast, template.limit) {
     some(gap) => {
       place = "{clock_text(gap.entry.time)} {label(gap.entry)}"
-      summary_row("gap", place, gap.forecast, template.limit)
+      summary_row("gap", place, gap.forecast, template.limit, notation)
     }
     none => ["gap", "not needed"]
   })
@@ -93,14 +95,20 @@ fn advice_table(forecast: Forecast, template: Template) -> Text {
   unicode.format_table(rows, [:left, :left, :right, :right, :right, :right])
 }
 
-fn summary_row(change: Str, place: Str, forecast: Forecast, limit: Limit) -> List<Text> {
+fn summary_row(
+  change: Str,
+  place: Str,
+  forecast: Forecast,
+  limit: Limit,
+  notation: Notation,
+) -> List<Text> {
   [
     change,
     place,
-    chance_text(forecast.worst_chance(limit)),
-    minutes_text(forecast.total_wait()),
-    minutes_text(forecast.idle()),
-    minutes_text(forecast.overtime()),
+    notation.chance(forecast.worst_chance(limit)),
+    notation.minutes(forecast.total_wait()),
+    notation.minutes(forecast.idle()),
+    notation.minutes(forecast.overtime()),
   ]
 }
 
@@ -109,14 +117,4 @@ fn label(entry: Entry) -> Text {
     :visit(visit) => visit.name
     :on_break(_) => "(break)"
   }
-}
-
-fn minutes_text(minutes: Fraction) -> Text { minutes.rounded_text() }
-
-// Only what's impossible is shown as 0.0%, and only what's certain as 100.0%.
-fn chance_text(chance: Fraction) -> Text {
-  percent = chance.mul(Fraction.whole(100)).rounded_text()
-  if percent == "0.0" and not chance.is_zero() { return "<0.1%" }
-  if percent == "100.0" and chance.compare(Fraction.whole(1)) < 0 { return ">99.9%" }
-  "{percent}%"
 }

@@ -1,10 +1,8 @@
 import ./template_file
 
-fn report_of(lines: Str) -> Text {
-  write(template_file.parse("session 8:00-8:40\nlong-wait 0\nlimit 25%\n{lines}"))
+fn report_of(lines: Str, notation: Notation = :rounded) -> Text {
+  write(template_file.parse("session 8:00-8:40\nlong-wait 0\nlimit 25%\n{lines}"), notation)
 }
-
-fn chance(text: Str) -> Fraction { Fraction.parse(text) else panic("that's a chance") }
 
 test "the table has a row for each slot and break, and for an unbooked start" {
   table_text = """
@@ -19,11 +17,6 @@ test "the table has a row for each slot and break, and for an unbooked start" {
     """
   expect report_of("visit review 10 20\nslot 8:05 review\nbreak 8:20-8:25\nslot 8:25 review")
     .contains(table_text)
-}
-
-test "rounding never makes a chance look impossible or certain" {
-  expect ["0%", "0.01%", "0.05%", "99.94%", "99.99%", "100%"].map(text => chance_text(chance(text)))
-    == ["0.0%", "<0.1%", "0.1%", "99.9%", ">99.9%", "100.0%"]
 }
 
 test "a visit type's name can't control the terminal" {
@@ -45,4 +38,9 @@ test "each visit type gets a place for an extra booking, or is told that there's
 test "a gap names the slot to leave unbooked" {
   expect report_of("visit short 5\nvisit long 20\nslot 8:00 long\nslot 8:10 short\nslot 8:15 short")
     .contains("gap          08:00 long        0.0%         0.0  30.0       0.0\n")
+}
+
+test "exact figures are fractions in lowest terms" {
+  expect report_of("visit a 20 25 31\nslot 8:00 a\nslot 8:20 a", :exact)
+    .contains("08:20  a           20   76/3  16/3        2/3     0      32/3  over limit\n")
 }
