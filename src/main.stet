@@ -10,6 +10,7 @@ import ./template_file { InvalidTemplate }
 data Options {
   file: cli.File?,  // the template, which is otherwise read from standard input
   exact: Bool,      // print fractions in place of rounded numbers
+  waits: Bool,      // list every possible wait in each slot, in place of the report
 }
 
 Options is cli.Cli { file as "FILE" }
@@ -31,7 +32,13 @@ fn main() -> u8 {
   }
 
   notation: Notation = if options.exact { :exact } else { :rounded }
-  io.with_stdout(add => add(report.write(template, notation))) catch e {
+  output = if options.waits {
+    report.write_waits(template, notation)
+  } else {
+    report.write(template, notation)
+  }
+
+  io.with_stdout(add => add(output)) catch e {
     return report_error(lost_output_code, "the output is incomplete: {e}")
   }
 

@@ -18,6 +18,24 @@ pub fn write(template: Template, notation: Notation) -> Text {
   sections.join("\n")
 }
 
+// Lists every wait that each slot can have, with its chance.
+pub fn write_waits(template: Template, notation: Notation) -> Text {
+  var rows: List<List<Text>> = [["Time", "Visit", "Wait", "Chance"]]
+  for turn in Forecast.of(template).turns {
+    if not turn.entry.is_slot() { continue }
+    for wait in turn.wait.outcomes() {
+      rows.push([
+        clock_text(turn.entry.time),
+        label(turn.entry),
+        "{wait.minutes}",
+        notation.chance(wait.chance),
+      ])
+    }
+  }
+
+  unicode.format_table(rows, [:left, :left, :right, :right])
+}
+
 fn heading(template: Template, notation: Notation) -> Text {
   "Session {clock_text(template.session.start)}-{clock_text(template.session.end)}. "
     + "A long wait is more than {template.limit.long_wait.with_noun("minute", "minutes")}. "

@@ -1,3 +1,4 @@
+import ./model
 import ./template_file
 
 fn report_of(lines: Str, notation: Notation = :rounded) -> Text {
@@ -43,4 +44,20 @@ test "a gap names the slot to leave unbooked" {
 test "exact figures are fractions in lowest terms" {
   expect report_of("visit a 20 25 31\nslot 8:00 a\nslot 8:20 a", :exact)
     .contains("08:20  a           20   76/3  16/3        2/3     0      32/3  over limit\n")
+}
+
+test "the waiting chances that are printed for each slot total exactly one" (clinic: model.Clinic) {
+  var sum = Fraction.whole(0), slots = 0
+  for line in write_waits(template_file.parse(clinic.text()), :exact).lines()[1..] {
+    word = line.words().last() else panic("a row isn't blank")
+    sum = sum.add(
+      Fraction.parse(if word == "1" { "1/1" } else { word }) else panic("that's a chance")
+    )
+    if sum.exact_text() == "1" {
+      sum = Fraction.whole(0)
+      slots += 1
+    }
+  }
+
+  expect sum.is_zero() and slots == clinic.bookings().count(each => each.type_number is not none)
 }
