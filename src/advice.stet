@@ -7,22 +7,25 @@ import ./template { Entry, Length, Limit, TimeOfDay, VisitType }
 pub data Change { entry: Entry, at: Size, forecast: Forecast }
 
 // Tries an extra booking at every time on the grid. Of those that keep every slot within the limit,
-// it returns the one with the least delay, and the earliest if there's a tie.
+// it returns the one that adds the least delay, and the earliest if there's a tie. A delay is the
+// expected minutes of waiting and of overtime, together.
 pub fn best_extra(current: Forecast, visit: VisitType, grid: Length, limit: Limit) -> Change? {
   claim if result is some(extra) { is_safe_extra(extra, current, limit) }
   claim if result is some(extra) { extra.entry.activity == :visit(visit) }
 
-  var best: (Change, Fraction)? = none
-  for time in current.session.start..current.session.end by grid {
+  // Late times are the quickest to try, and the best so far cuts the earlier trials short.
+  var best: Trial? = none
+  for step in reverse 0..(current.session.end - current.session.start).ceil_div(grid) {
+    time = current.session.start + step * grid
     if not can_book(current, visit, time) { continue }
-    extra = try_extra(current, Entry { time, activity: :visit(copy visit) }, limit) else continue
-    cost = delay(extra.forecast)
-    if best is some((_, least)) and least.compare(cost) <= 0 { continue }
-    best = (extra, cost)
+    entry = Entry { time, activity: :visit(copy visit) }
+    if try_extra(current, entry, limit, best) is some(trial) { best = trial }
   }
 
-  best?.0
+  best?.extra
 }
+
+data Trial { extra: Change, added_delay: Fraction }
 
 // The forecast has the extra booking among all of the current entries, and every slot in it is
 // within the limit.
@@ -43,17 +46,19 @@ fn can_book(current: Forecast, visit: VisitType, time: TimeOfDay) -> Bool {
     and not current.turns.any(turn => turn.entry.is_break_at(time))
 }
 
-// Returns none as soon as a slot is over the limit. A double booking is seen after those that are
-// already at its time.
-fn try_extra(current: Forecast, entry: Entry, limit: Limit) -> Change? {
-  claim if result is some(extra) {
-    is_safe_extra(extra, current, limit) and extra.entry == entry
+// Returns none as soon as a slot is over the limit, or it has added more delay than `best`. A
+// double booking is seen after those that are already at its time.
+fn try_extra(current: Forecast, entry: Entry, limit: Limit, best: Trial?) -> Trial? {
+  claim if result is some(trial) {
+    is_safe_extra(trial.extra, current, limit) and trial.extra.entry == entry
   }
 
   at = current.turns.find_where(turn => turn.entry.time > entry.time) else current.turns.size
   var forecast = current.first(at)
   forecast.push(entry)
   if not forecast.turns.all(turn => turn.is_within(limit)) { return none }
+
+  var added_delay = forecast.turns[at].patient_wait()
   for later in at..current.turns.size {
     invariant forecast.turns.size == later + 1 and forecast.turns[at].entry == entry
     invariant every i in 0..later {
@@ -62,11 +67,25 @@ fn try_extra(current: Forecast, entry: Entry, limit: Limit) -> Change? {
 
     invariant every turn in forecast.turns { turn.keeps(limit) }
 
-    forecast.push(current.turns[later].entry)
-    if not forecast.turns[later + 1].is_within(limit) { return none }
+    if loses_to(best, added_delay) { return none }
+    before = current.turns[later]
+    forecast.push(before.entry)
+    after = forecast.turns[later + 1]
+    if not after.is_within(limit) { return none }
+    added_delay = added_delay.add(increase(before.patient_wait(), after.patient_wait()))
   }
 
-  Change { entry, at, forecast }
+  added_delay = added_delay.add(increase(current.overtime(), forecast.overtime()))
+  if loses_to(best, added_delay) { return none }
+  Trial { extra: Change { entry, at, forecast }, added_delay }
+}
+
+fn loses_to(best: Trial?, added_delay: Fraction) -> Bool {
+  best is some(trial) and added_delay.compare(trial.added_delay) > 0
+}
+
+fn increase(before: Fraction, after: Fraction) -> Fraction {
+  after.checked_sub(before) else panic("an extra booking never makes anything happen sooner")
 }
 
 // Tries leaving each slot unbooked, and returns the one that eases the session most, and the
@@ -91,13 +110,13 @@ pub fn best_gap(current: Forecast, limit: Limit) -> Change? {
 data Strain { worst_chance: Fraction, delay: Fraction }
 
 fn Strain.of(forecast: Forecast, limit: Limit) -> Strain {
-  Strain { worst_chance: forecast.worst_chance(limit), delay: delay(forecast) }
+  Strain {
+    worst_chance: forecast.worst_chance(limit),
+    delay: forecast.total_wait().add(forecast.overtime()),
+  }
 }
 
 fn Strain.is_less_than(self, other: Strain) -> Bool {
   order = @worst_chance.compare(other.worst_chance)
   order < 0 or (order == 0 and @delay.compare(other.delay) < 0)
 }
-
-// The expected minutes of waiting and of overtime, together.
-fn delay(forecast: Forecast) -> Fraction { forecast.total_wait().add(forecast.overtime()) }

@@ -142,15 +142,18 @@ pub fn Forecast.worst_chance(self, limit: Limit) -> Fraction {
   worst
 }
 
-// Returns the expected minutes that all of the patients wait. A no-show doesn't wait.
+// Returns the expected minutes that this turn keeps a patient waiting. A no-show doesn't wait.
+pub fn Turn.patient_wait(self) -> Fraction {
+  match @entry.activity {
+    :visit(visit) => @wait.mean().mul(visit.show_chance())
+    :on_break(_) => Fraction.whole(0)
+  }
+}
+
+// Returns the expected minutes that all of the patients wait.
 pub fn Forecast.total_wait(self) -> Fraction {
   var sum = Fraction.whole(0)
-  for turn in @turns {
-    if turn.entry.activity is :visit(visit) {
-      sum = sum.add(turn.wait.mean().mul(visit.show_chance()))
-    }
-  }
-
+  for turn in @turns { sum = sum.add(turn.patient_wait()) }
   sum
 }
 
