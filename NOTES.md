@@ -11,6 +11,8 @@ SPEC.md is silent on these. Each says what the program does until the owner deci
 - **Which place is best?** For an extra booking, the one within the limit that adds the fewest
   expected minutes of waiting and overtime together. For a gap, the one that leaves the worst slot
   with the lowest chance of a long wait.
+- **May an extra booking go in the last few minutes?** Only if a visit of its average length fits
+  before the session ends. Otherwise the last time on the grid would nearly always be the best.
 
 ## Rules that always hold
 1. No visit starts before its appointment.
@@ -20,3 +22,23 @@ SPEC.md is silent on these. Each says what the program does until the owner deci
 5. An extra booking is suggested only if every slot, including the new one, remains within the
    desk's waiting limit.
 6. Nothing is rounded until it's printed.
+
+## Other rules
+- Patients who come are on time, the clinician is ready at the session's start, and no visit's length
+  or no-show affects another's.
+- Patients are seen in order of appointment. A double booking is seen in the file's order, and an
+  extra booking after those already at its time.
+- A patient who is booked before a break is seen before it, however late that makes the break.
+- A break that's pushed past the session's end counts as overtime. The limit doesn't apply to breaks.
+- A chance that equals the limit is within it. The comparison is exact, so a slot that prints as 30.0%
+  can be over a limit of 30%.
+- While any slot is over the limit, there's no room for an extra booking.
+- Of equally good extra bookings, the earliest is suggested. Gaps that leave the same worst slot are
+  ranked by expected waiting and overtime, and then the earliest is suggested. A gap is "not needed" if
+  it would lower neither.
+- A gap is suggested even if some slot would still be over the limit.
+- Figures are rounded to one decimal place, with a half rounded up, so a column may not add up to its
+  total. A chance that would round to 0.0% or 100.0% without being so prints as <0.1% or >99.9%.
+- A session can't pass midnight, and a visit's length is from 1 to 1,440 minutes.
+- A slot outside the session or during a break is refused, and so is a break that leaves the session or
+  overlaps another. Only one mistake is reported in a run.
