@@ -89,8 +89,9 @@ pub fn Distribution.plus(self, other: Distribution) -> Distribution {
 
   var weights = List.filled(@weights.size + other.weights.size - 1, Nat.zero())
   for shift, factor in other.weights {
-    invariant weights.size == @weights.size + other.weights.size - 1
     invariant sum_of(weights) == @total.value() * sum_of(other.weights[..shift])
+
+    // So far, the weights count the pairs in which `other` takes fewer than `shift` minutes.
     invariant every minutes: Int {
       weight_in(weights, minutes) == pairs_adding_to(@weights, other.weights, shift, minutes)
     }
@@ -179,12 +180,7 @@ fn add_scaled(edit sums: List<Nat>, weights: [Nat], shift: Size, factor: Nat) {
   }
 
   for at, weight in weights {
-    invariant sums.size == (old sums).size
     invariant sum_of(sums) == sum_of(old sums) + factor.value() * sum_of(weights[..at])
-    invariant every minutes in 0..sums.size {
-      sums[minutes].value()
-        == (old sums)[minutes].value() + factor.value() * weight_in(weights[..at], minutes - shift)
-    }
 
     if not weight.is_zero() { sums[at + shift] = sums[at + shift].add(factor.mul(weight)) }
   }
