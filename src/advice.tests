@@ -29,6 +29,12 @@ test "an extra booking that's on time itself can't put a later slot over the lim
   expect extra_time("{text}visit a 11") is none
 }
 
+test "an extra booking is seen after a slot that's already at its time" {
+  text = "session 8:00-8:10\nlong-wait 5\nlimit 0%\ngrid 10\n"
+  expect extra_time("{text}visit a 10\nvisit b 5\nslot 8:00 b") == "08:00"
+  expect extra_time("{text}visit a 5\nvisit b 10\nslot 8:00 b") is none
+}
+
 test "an extra booking's average length fits before the session ends" {
   text = "long-wait 0\nlimit 0%\nvisit a 5 15\nslot 8:00 a\n"
   expect extra_time("{text}session 8:00-8:25") == "08:15"
