@@ -1,6 +1,7 @@
 // Reads one line of a template file. README.md describes the format.
 import ./distribution { Distribution, Outcome }
 import ./fraction { Chance, Fraction }
+import ./notation { percent_text }
 import ./template { Length, Period, TimeOfDay, VisitType, minutes_per_day }
 
 pub type Statement =
@@ -82,9 +83,9 @@ fn parse_lengths(words: [Str]) -> Distribution {
   }
 
   Distribution.of(outcomes) else {
-    percent = sum.mul(Fraction.whole(100)).rounded_text()
+    percent = percent_text(sum)
     fail Mistake {
-      message: "the lengths' chances total {sum.exact_text()} ({percent}%), and must total exactly 100%",
+      message: "the lengths' chances total {sum.exact_text()} ({percent}), and must total exactly 100%",
     }
   }
 }

@@ -41,6 +41,17 @@ test "a mistake in a visit type is explained" {
   expect mistake_in("visit a") == "expected a line like: visit review 10=70% 20=30% no-show 5%"
 }
 
+test "a total that's only nearly 100% or 0% isn't rounded to it" {
+  expect mistake_in("visit a 10=33.33% 20=33.33% 30=33.33%")
+    == "the lengths' chances total 9999/10000 (>99.9%), and must total exactly 100%"
+  expect mistake_in("visit a 10=33.34% 20=33.34% 30=33.34%")
+    == "the lengths' chances total 5001/5000 (>100%), and must total exactly 100%"
+  expect mistake_in("visit a 10=0.01%")
+    == "the lengths' chances total 1/10000 (<0.1%), and must total exactly 100%"
+  expect mistake_in("visit a 10=60% 20=60%")
+    == "the lengths' chances total 6/5 (120.0%), and must total exactly 100%"
+}
+
 test "numbers are checked as they're read" {
   minutes = each("0", "1441", "-5", "7.5", "99999999999999999999")
   expect mistake_in("visit a {minutes}")
