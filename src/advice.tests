@@ -17,6 +17,19 @@ test "an extra booking takes the earliest place that delays nobody" {
   expect extra_time("{text}break 8:25-8:45") == "08:45"
 }
 
+test "the grid counts from the opening, and not from midnight" {
+  text = "session 8:07-9:00\nlong-wait 0\nlimit 0%\nvisit a 10\nslot 8:07 a\n"
+  expect extra_time(text) == "08:17"
+  expect extra_time("{text}grid 15") == "08:22"
+}
+
+test "an extra booking is kept out of every break" {
+  // A patient who never comes delays nobody, so only the breaks rule out the earlier times.
+  text = "session 8:00-9:00\nlong-wait 60\nlimit 100%\nvisit a 5 no-show 100%\n"
+  expect extra_time("{text}break 8:10-8:20\nbreak 8:00-8:10\nbreak 8:20-8:26") == "08:30"
+  expect extra_time("{text}break 8:00-8:30\nbreak 8:30-9:00") is none
+}
+
 test "a chance that equals the limit is within it, and the least bit more isn't" {
   text = "session 8:00-8:10\nlong-wait 0\nvisit a 10 no-show 75%\nslot 8:00 a\n"
   expect extra_time("{text}limit 25%") == "08:00"
@@ -51,7 +64,7 @@ test "the best extra booking matches the model's" (clinic: model.Clinic) {
   template = template_file.parse(clinic.text())
   for number, visit in template.visit_types {
     extra = best_extra(Forecast.of(template), visit, template.grid, template.limit)
-    expect extra.map(change => Int(change.entry.time)) == clinic.best_extra_time(number)
+    expect extra.map(change => change.entry.time - clinic.opening) == clinic.best_extra_time(number)
   }
 }
 

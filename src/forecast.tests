@@ -31,6 +31,11 @@ test "a late break is taken in full" {
     == ["0=1", "0=1/2 5=1/2", "0=1/2 5=1/2"]
 }
 
+test "a late break makes the next break late too" {
+  expect waits("visit a 10 20\nslot 8:00 a\nbreak 8:10-8:20\nbreak 8:24-8:30\nslot 8:30 a")
+    == ["0=1", "0=1/2 10=1/2", "0=1/2 6=1/2", "0=1/2 6=1/2"]
+}
+
 test "a template with no slots is all idle" {
   expect forecast_of("").idle().exact_text() == "60"
   expect forecast_of("").overtime().is_zero()

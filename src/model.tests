@@ -1,30 +1,34 @@
 // A slow, plain model of a small clinic. It plays out every possible day a minute at a time, and
-// shares no code with the program. Its session runs from 00:00 to 00:16.
+// shares no code with the program. Its session lasts 16 minutes, and may open at any time of day.
+// Every other time counts from that opening.
 const session_end = 16
 
 // Every chance and expected value is a whole number of parts, of which this many make 1.
 const one = 1 << 40
 
+type Opening = Int where 0 <= it <= 24 * 60 - session_end
 type Time = Int where 0 <= it < session_end
 type Minutes = Int where 1 <= it <= 7
 type Quarters = Int where 0 <= it <= 4
 type LongWait = Int where 0 <= it <= 6
 type TypeNumber = Int where 0 <= it <= 1
 type Slots = List<(Time, TypeNumber)> where it.size <= 5
+type Breaks = List<(Time, Minutes)> where it.size <= 3
 
 data VisitType { first: Minutes, first_chance: Quarters, second: Minutes, no_show: Quarters }
 
 pub data Clinic {
+  opening: Opening,
   types: [VisitType; 2],
   slots: Slots,
-  rest: (Time, Minutes)?,
+  breaks: Breaks,
   long_wait: LongWait,
   limit: Quarters,
   grid: Minutes,
 }
 
-// The break is the booking with no visit type.
-pub data Booking { time: Int, type_number: Int? }
+type Booked = visit(type_number: Int) | rest(minutes: Int)
+pub data Booking { time: Int, booked: Booked }
 
 pub data TurnOdds {
   is_slot: Bool,
@@ -44,41 +48,48 @@ pub fn exact_text(parts: Int) -> Text {
   if common == one { "{parts / one}" } else { "{parts / common}/{one / common}" }
 }
 
-fn Clinic.break_period(self) -> (Int, Int) {
-  (start, length) = @rest else return (0, 0)
-  (start, min(start + length, session_end))
+pub fn Booking.is_slot(self) -> Bool { @booked is :visit(_) }
+
+fn Booking.is_break_at(self, time: Int) -> Bool {
+  @booked is :rest(minutes) and @time <= time < @time + minutes
 }
 
-fn Clinic.is_break(self, time: Int) -> Bool { @break_period().0 <= time < @break_period().1 }
+// Returns the slots and breaks in the file's order. The program refuses a break that leaves the
+// session or overlaps another, so those are cut short, and a slot during a break is left out.
+fn Clinic.listed(self) -> List<Booking> {
+  var rests = List<Booking>()
+  for (time, most) in @breaks {
+    var end = time
+    while end < min(time + most, session_end) and not rests.any(rest => rest.is_break_at(end)) {
+      end += 1
+    }
 
-// The program refuses a slot during a break, so those are left out.
-fn Clinic.open_slots(self) -> List<Booking> {
-  @slots
-    .filter(slot => not @is_break(slot.0))
-    .map(slot => Booking { time: slot.0, type_number: slot.1 })
+    if end > time { rests.push(Booking { time, booked: :rest(end - time) }) }
+  }
+
+  slots = @slots.filter(slot => not rests.any(rest => rest.is_break_at(slot.0)))
+  slots.map(slot => Booking { time: slot.0, booked: :visit(slot.1) }) + rests
 }
 
-pub fn Clinic.bookings(self) -> List<Booking> {
-  var bookings = @open_slots()
-  if @rest is some((time, _)) { bookings.push(Booking { time, type_number: none }) }
-  bookings.sorted_by(booking => booking.time)
+pub fn Clinic.bookings(self) -> List<Booking> { @listed().sorted_by(booking => booking.time) }
+
+fn Clinic.clock(self, time: Int) -> Text {
+  "{((@opening + time) / 60).zero_pad(2)}:{((@opening + time) % 60).zero_pad(2)}"
 }
 
 pub fn Clinic.text(self) -> Text {
-  var text =
-    "session 0:00-0:{session_end}\nlong-wait {@long_wait}\nlimit {@limit}/4\ngrid {@grid}\n"
+  var text = "session {@clock(0)}-{@clock(session_end)}\n"
+  text.add("long-wait {@long_wait}\nlimit {@limit}/4\ngrid {@grid}\n")
   for number, visit in @types {
     text.add("visit type{number} {visit.first}={visit.first_chance * 25}% ")
     text.add("{visit.second}={4 - visit.first_chance}/4 no-show {visit.no_show * 25}%\n")
   }
 
-  for slot in @open_slots() {
-    text.add("slot 0:{slot.time.zero_pad(2)} type{slot.type_number else panic("it's a slot")}\n")
-  }
-
-  (start, end) = @break_period()
-  if @rest is not none {
-    text.add("break 0:{start.zero_pad(2)}-0:{end.zero_pad(2)}\n")
+  for booking in @listed() {
+    text.add(match booking.booked {
+      :visit(number) => "slot {@clock(booking.time)} type{number}\n"
+      :rest(minutes) => "break {@clock(booking.time)}-{@clock(booking.time + minutes)}\n"
+    })
   }
 
   text
@@ -90,8 +101,11 @@ pub fn Clinic.accepts(self, turn: TurnOdds) -> Bool {
 
 // Lists the minutes that a booking may take, each with its chance in sixteenths.
 fn Clinic.choices(self, booking: Booking) -> List<(Int, Int)> {
-  number = booking.type_number else return [(@break_period().1 - @break_period().0, 16)]
-  visit = @types[number]
+  visit = match booking.booked {
+    :visit(number) => @types[number]
+    :rest(minutes) => return [(minutes, 16)]
+  }
+
   comes = 4 - visit.no_show
   [
     (0, visit.no_show * 4),
@@ -115,9 +129,7 @@ fn Clinic.days(self, bookings: [Booking]) -> List<Day> {
 }
 
 pub fn Clinic.play(self, bookings: [Booking]) -> Odds {
-  var odds = Odds {
-    turns: bookings.map(booking => TurnOdds { is_slot: booking.type_number is not none }),
-  }
+  var odds = Odds { turns: bookings.map(booking => TurnOdds { is_slot: booking.is_slot() }) }
 
   for day in @days(bookings) {
     var clock = 0
@@ -159,9 +171,10 @@ pub fn Clinic.best_extra_time(self, type_number: Int) -> Int? {
   average_in_quarters = visit.first * visit.first_chance + visit.second * (4 - visit.first_chance)
   var allowed = List<(Int, Int)>()
   for time in 0..session_end {
-    if time % @grid != 0 or @is_break(time) { continue }
+    if time % @grid != 0 or @bookings().any(booking => booking.is_break_at(time)) { continue }
     if time * 4 + average_in_quarters > session_end * 4 { continue }
-    odds = @play((@bookings() + [Booking { time, type_number }]).sorted_by(booking => booking.time))
+    extra = Booking { time, booked: :visit(type_number) }
+    odds = @play((@bookings() + [extra]).sorted_by(booking => booking.time))
     if odds.turns.all(turn => @accepts(turn)) {
       allowed.push((odds.total_wait + odds.overtime, time))
     }
@@ -178,8 +191,7 @@ pub fn Clinic.best_gap_position(self) -> Int? {
   for at, booking in bookings {
     odds = @play(bookings[..at] + bookings[at + 1..])
     strain = (odds.worst_chance(), odds.total_wait + odds.overtime)
-    if booking.type_number is not none
-        and strain < (before.worst_chance(), before.total_wait + before.overtime) {
+    if booking.is_slot() and strain < (before.worst_chance(), before.total_wait + before.overtime) {
       helpful.push((strain, at))
     }
   }

@@ -59,5 +59,5 @@ test "the waiting chances that are printed for each slot total exactly one" (cli
     }
   }
 
-  expect sum.is_zero() and slots == clinic.bookings().count(each => each.type_number is not none)
+  expect sum.is_zero() and slots == clinic.bookings().count(each => each.is_slot())
 }
