@@ -1,10 +1,10 @@
 // A slow, plain model of a small clinic. It plays out every possible day a minute at a time, and
 // shares no code with the program. Its session lasts 16 minutes, and may open at any time of day.
 // Every other time counts from that opening.
-const session_end = 16
+pub const session_end = 16
 
 // Every chance and expected value is a whole number of parts, of which this many make 1.
-const one = 1 << 40
+pub const one = 1 << 40
 
 type Opening = Int where 0 <= it <= 24 * 60 - session_end
 type Time = Int where 0 <= it < session_end
@@ -27,12 +27,13 @@ pub data Clinic {
   grid: Minutes,
 }
 
-type Booked = visit(type_number: Int) | rest(minutes: Int)
+pub type Booked = visit(type_number: Int) | rest(minutes: Int)
 pub data Booking { time: Int, booked: Booked }
 
 pub data TurnOdds {
   is_slot: Bool,
   waits: Map<Int, Int> = Map(),
+  takes: Int = 0,
   long_wait: Int = 0,
   idle: Int = 0,
   overtime: Int = 0,
@@ -73,7 +74,7 @@ fn Clinic.listed(self) -> List<Booking> {
 
 pub fn Clinic.bookings(self) -> List<Booking> { @listed().sorted_by(booking => booking.time) }
 
-fn Clinic.clock(self, time: Int) -> Text {
+pub fn Clinic.clock(self, time: Int) -> Text {
   "{((@opening + time) / 60).zero_pad(2)}:{((@opening + time) % 60).zero_pad(2)}"
 }
 
@@ -138,6 +139,7 @@ pub fn Clinic.play(self, bookings: [Booking]) -> Odds {
       edit turn = odds.turns[at]
       wait = clock - booking.time
       turn.waits.get_or_insert(wait, 0) += day.chance
+      turn.takes += day.minutes[at] * day.chance
       if wait > @long_wait { turn.long_wait += day.chance }
       if turn.is_slot and day.minutes[at] > 0 { odds.total_wait += wait * day.chance }
       for _ in 0..day.minutes[at] {
@@ -151,6 +153,16 @@ pub fn Clinic.play(self, bookings: [Booking]) -> Odds {
   }
 
   odds
+}
+
+pub fn Clinic.play_with_extra(self, time: Int, type_number: Int) -> Odds {
+  extra = Booking { time, booked: :visit(type_number) }
+  @play((@bookings() + [extra]).sorted_by(booking => booking.time))
+}
+
+pub fn Clinic.play_without(self, at: Int) -> Odds {
+  bookings = @bookings()
+  @play(bookings[..at] + bookings[at + 1..])
 }
 
 fn Odds.stand_idle(edit self, edit clock: Int, until: Int, next: Int, chance: Int) {
@@ -173,8 +185,7 @@ pub fn Clinic.best_extra_time(self, type_number: Int) -> Int? {
   for time in 0..session_end {
     if time % @grid != 0 or @bookings().any(booking => booking.is_break_at(time)) { continue }
     if time * 4 + average_in_quarters > session_end * 4 { continue }
-    extra = Booking { time, booked: :visit(type_number) }
-    odds = @play((@bookings() + [extra]).sorted_by(booking => booking.time))
+    odds = @play_with_extra(time, type_number)
     if odds.turns.all(turn => @accepts(turn)) {
       allowed.push((odds.total_wait + odds.overtime, time))
     }
@@ -189,7 +200,7 @@ pub fn Clinic.best_gap_position(self) -> Int? {
   before = @play(bookings)
   var helpful = List<((Int, Int), Int)>()
   for at, booking in bookings {
-    odds = @play(bookings[..at] + bookings[at + 1..])
+    odds = @play_without(at)
     strain = (odds.worst_chance(), odds.total_wait + odds.overtime)
     if booking.is_slot() and strain < (before.worst_chance(), before.total_wait + before.overtime) {
       helpful.push((strain, at))

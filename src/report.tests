@@ -1,4 +1,5 @@
 import ./model
+import ./model_report { Printer }
 import ./template_file
 
 fn report_of(lines: Str, notation: Notation = :rounded) -> Text {
@@ -60,4 +61,15 @@ test "the waiting chances that are printed for each slot total exactly one" (cli
   }
 
   expect sum.is_zero() and slots == clinic.bookings().count(each => each.is_slot())
+}
+
+fn without_padding(text: Str) -> List<Text> {
+  text.lines().map(line => line.words().list().join(" "))
+}
+
+test "every word and figure of the report matches the model's" (printer: Printer) {
+  template = template_file.parse(printer.clinic.text())
+  notation: Notation = if printer.is_exact { :exact } else { :rounded }
+  expect without_padding(write(template, notation)) == printer.report()
+  expect without_padding(write_waits(template, notation)) == printer.waits()
 }

@@ -1,0 +1,108 @@
+// The lines that the command should print for a model clinic, with one space between columns. Like
+// the model, it shares no code with the program.
+import ./model { Booking, Clinic, Odds, one, session_end }
+
+pub data Printer { clinic: Clinic, is_exact: Bool }
+
+pub fn Printer.report(self) -> List<Text> {
+  odds = @clinic.play(@clinic.bookings())
+  [@heading(), ""] + @slot_table(odds) + ["", @verdict(odds), ""] + @advice_table(odds)
+}
+
+pub fn Printer.waits(self) -> List<Text> {
+  bookings = @clinic.bookings()
+  var lines: List<Text> = ["Time Visit Wait Chance"]
+  for at, turn in @clinic.play(bookings).turns {
+    if not turn.is_slot { continue }
+    for wait in turn.waits.keys().sorted() {
+      lines.push("{@place(bookings[at])} {wait} {@chance(turn.waits[wait])}")
+    }
+  }
+
+  lines
+}
+
+fn Printer.heading(self) -> Text {
+  unit = if @clinic.long_wait == 1 { "minute" } else { "minutes" }
+  "Session {@clinic.clock(0)}-{@clinic.clock(session_end)}. "
+    + "A long wait is more than {@clinic.long_wait} {unit}. "
+    + "The limit is a chance of {@chance(@clinic.limit * one / 4)}."
+}
+
+fn Printer.slot_table(self, odds: Odds) -> List<Text> {
+  bookings = @clinic.bookings()
+  times = bookings.map(booking => booking.time) + [session_end]
+  var lines: List<Text> = ["Time Visit Allowed Takes Wait Long wait Idle Overtime"]
+  if times[0] > 0 {
+    lines.push("{@clinic.clock(0)} (unbooked) {@minutes(times[0] * one)}")
+  }
+
+  for at, turn in odds.turns {
+    wait = turn.waits.map((minutes, chance) => minutes * chance).sum()
+    var line = "{@place(bookings[at])} {times[at + 1] - times[at]}"
+    line.add(" {@minutes(turn.takes)} {@minutes(wait)}")
+    if turn.is_slot { line.add(" {@chance(turn.long_wait)}") }
+    line.add(" {@minutes(turn.idle)} {@minutes(turn.overtime)}")
+    if not @clinic.accepts(turn) { line.add(" over limit") }
+    lines.push(line)
+  }
+
+  lines + ["Total {@minutes(odds.idle)} {@minutes(odds.overtime)}"]
+}
+
+fn Printer.verdict(self, odds: Odds) -> Text {
+  match odds.turns.count(turn => not @clinic.accepts(turn)) {
+    0 => "No slot is over the limit."
+    1 => "1 slot is over the limit."
+    over => "{over} slots are over the limit."
+  }
+}
+
+fn Printer.advice_table(self, odds: Odds) -> List<Text> {
+  var lines: List<Text> = [
+    "One change Best place Worst slot Total wait Idle Overtime",
+    "none {@figures(odds)}",
+  ]
+
+  for number in 0..@clinic.types.size {
+    lines.push(match @clinic.best_extra_time(number) {
+      some(time) => {
+        figures = @figures(@clinic.play_with_extra(time, number))
+        "extra type{number} {@clinic.clock(time)} {figures}"
+      }
+      none => "extra type{number} no room"
+    })
+  }
+
+  lines.push(match @clinic.best_gap_position() {
+    some(at) => "gap {@place(@clinic.bookings()[at])} {@figures(@clinic.play_without(at))}"
+    none => "gap not needed"
+  })
+
+  lines
+}
+
+fn Printer.figures(self, odds: Odds) -> Text {
+  "{@chance(odds.worst_chance())} {@minutes(odds.total_wait)} "
+    + "{@minutes(odds.idle)} {@minutes(odds.overtime)}"
+}
+
+fn Printer.place(self, booking: Booking) -> Text {
+  match booking.booked {
+    :visit(number) => "{@clinic.clock(booking.time)} type{number}"
+    :rest(_) => "{@clinic.clock(booking.time)} (break)"
+  }
+}
+
+fn Printer.minutes(self, parts: Int) -> Text {
+  if @is_exact { return model.exact_text(parts) }
+  tenths = (parts * 10 + one / 2) / one
+  "{tenths / 10}.{tenths % 10}"
+}
+
+fn Printer.chance(self, parts: Int) -> Text {
+  if @is_exact { return model.exact_text(parts) }
+  if 0 < parts * 2000 < one { return "<0.1%" }
+  if 0 < (one - parts) * 2000 <= one { return ">99.9%" }
+  "{@minutes(parts * 100)}%"
+}
