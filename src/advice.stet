@@ -12,6 +12,7 @@ pub data Change { entry: Entry, at: Size, forecast: Forecast }
 pub fn best_extra(current: Forecast, visit: VisitType, grid: Length, limit: Limit) -> Change? {
   claim if result is some(extra) { is_safe_extra(extra, current, limit) }
   claim if result is some(extra) { extra.entry.activity == :visit(visit) }
+  claim if result is some(extra) { is_open_time(extra.entry.time, current, grid) }
 
   // Late times are the quickest to try, and the best so far cuts the earlier trials short.
   var best: Trial? = none
@@ -27,16 +28,29 @@ pub fn best_extra(current: Forecast, visit: VisitType, grid: Length, limit: Limi
 
 data Trial { extra: Change, added_delay: Fraction }
 
-// The forecast has the extra booking among all of the current entries, and every slot in it is
-// within the limit.
+// The forecast is of the same session, with the extra booking among all of the current entries and
+// after any that are already at its time. Every slot in it is within the limit.
 pub spec fn is_safe_extra(extra: Change, current: Forecast, limit: Limit) -> Bool {
   turns = extra.forecast.turns
-  extra.at < turns.size == current.turns.size + 1
+  extra.forecast.session == current.session
+    and extra.at < turns.size == current.turns.size + 1
     and turns[extra.at].entry == extra.entry
     and every i, turn in current.turns {
       turns[if i < extra.at { i } else { i + 1 }].entry == turn.entry
     }
+    and every i, turn in current.turns { (i < extra.at) == (turn.entry.time <= extra.entry.time) }
     and every turn in turns { turn.keeps(limit) }
+}
+
+// The time is within the session, on the grid that counts from its start, and outside every break.
+pub spec fn is_open_time(time: Int, current: Forecast, grid: Length) -> Bool {
+  current.session.start <= time < current.session.end
+    and (time - current.session.start) % grid == 0
+    and every turn in current.turns {
+      if turn.entry.activity is :on_break(length) {
+        time < turn.entry.time or time >= turn.entry.time + length
+      }
+    }
 }
 
 // A visit of average length has to fit before the session ends. Otherwise the best place would

@@ -24,6 +24,11 @@ pub type Forecast { pub readonly session: Period, pub readonly turns: List<Froze
   claim if @turns.first() is some(first) { first.wait.weight_at(0) == first.wait.total.value() }
   claim every i in 1..@turns.size { follows(@turns[i], @turns[i - 1]) }
 
+  // They're in order of time.
+  claim every later, turn in @turns {
+    every earlier in 0..later { @turns[earlier].entry.time <= turn.entry.time }
+  }
+
 // The chances of having started and of having finished by a time of day, each out of its total.
 pub spec fn Turn.started_by(self, time: Int) -> Int { @wait.weight_up_to(time - @entry.time) }
 pub spec fn Turn.finished_by(self, time: Int) -> Int { @backlog.weight_up_to(time - @entry.time) }
@@ -45,7 +50,7 @@ pub proof fn no_early_or_overlapping_start(forecast: Forecast, at: Int, time: In
 }
 
 pub fn Forecast.of(template: Template) -> Forecast {
-  claim result.covers(template.entries)
+  claim result.session == template.session and result.covers(template.entries)
 
   var forecast = Forecast { session: template.session, turns: [] }
   for entry in template.entries { forecast.push(entry) }
@@ -66,6 +71,7 @@ pub fn Forecast.first(self, count: Size) -> Forecast {
 pub fn Forecast.push(edit self, entry: Entry) {
   claim @turns.size == (old @turns).size + 1 and @turns[@turns.size - 1].entry == entry
   claim every i, turn in old @turns { identical(@turns[i], turn) }
+  claim @session == old @session
 
   wait = if @turns.last() is some(previous) {
     previous.backlog.minus(previous.minutes_until(entry.time))
@@ -90,7 +96,7 @@ pub fn Turn.is_within(self, limit: Limit) -> Bool {
 
 pub spec fn Turn.keeps(self, limit: Limit) -> Bool {
   long_waits = @wait.total.value() - @wait.weight_up_to(limit.long_wait)
-  not @entry.is_slot()
+  @entry.activity is :on_break(_)
     or long_waits * limit.chance.denominator.value()
       <= limit.chance.numerator.value() * @wait.total.value()
 }
