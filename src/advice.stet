@@ -1,7 +1,7 @@
 // Finds the best place for one change to a template.
-import ./forecast { Forecast }
+import ./forecast { Forecast, same_entries_same_forecast }
 import ./fraction { Fraction }
-import ./template { Entry, Length, Limit, TimeOfDay, VisitType }
+import ./template { Entry, Length, Limit, Template, TimeOfDay, VisitType }
 
 // The entry to add or to leave out, its position in the template, and the forecast after that.
 pub data Change { entry: Entry, at: Size, forecast: Forecast }
@@ -105,11 +105,12 @@ fn increase(before: Fraction, after: Fraction) -> Fraction {
 // Tries leaving each slot unbooked, and returns the one that eases the session most, and the
 // earliest if there's a tie. Returns none if no gap would help.
 pub fn best_gap(current: Forecast, limit: Limit) -> Change? {
+  claim if result is some(gap) { is_one_slot_less(gap, current) }
+
   var best: Change? = none, least = Strain.of(current, limit)
   for at, turn in current.turns {
     if not turn.entry.is_slot() { continue }
-    var forecast = current.first(at)
-    for later in current.turns[at + 1..] { forecast.push(later.entry) }
+    forecast = current.without(at)
     strain = Strain.of(forecast, limit)
     if strain.is_less_than(least) {
       best = Change { entry: turn.entry, at, forecast }
@@ -118,6 +119,33 @@ pub fn best_gap(current: Forecast, limit: Limit) -> Change? {
   }
 
   best
+}
+
+// The entry that's named is a slot, and the forecast is of the same session without just that one.
+pub spec fn is_one_slot_less(gap: Change, current: Forecast) -> Bool {
+  gap.at < current.turns.size
+    and gap.entry == current.turns[gap.at].entry
+    and gap.entry.activity is :visit(_)
+    and gap.forecast.session == current.session
+    and gap.forecast.turns.size == current.turns.size - 1
+    and every i, turn in gap.forecast.turns {
+      turn.entry == current.turns[if i < gap.at { i } else { i + 1 }].entry
+    }
+}
+
+// A gap's figures are those that the desk gets if it takes that one slot out of the template.
+// `before` and `after` are what `Forecast.of` gives for the template and for the edited one.
+pub proof fn gap_matches_edited_template(
+  gap: Change,
+  template: Template,
+  before: Forecast,
+  after: Forecast,
+) {
+  require before.covers(template.entries), is_one_slot_less(gap, before)
+  require after.session == before.session, after.covers(template.entries.without(gap.at))
+  claim gap.forecast == after
+
+  same_entries_same_forecast(gap.forecast, after)
 }
 
 // What a gap is meant to ease: first the worst slot's chance of a long wait, and then the delay.

@@ -17,6 +17,9 @@ pub type Turn {
     @backlog.weight_at(minutes) == weight_of_sum(@wait, @duration, minutes)
   }
 
+  // Nothing but its entry and its wait goes into it.
+  claim @duration == @entry.duration() and @backlog == @wait.plus(@duration)
+
 // The turns are frozen so that forecasts of similar templates can share the ones that they agree
 // on.
 pub type Forecast { pub readonly session: Period, pub readonly turns: List<Frozen<Turn>> }
@@ -27,6 +30,12 @@ pub type Forecast { pub readonly session: Period, pub readonly turns: List<Froze
   // They're in order of time.
   claim every later, turn in @turns {
     every earlier in 0..later { @turns[earlier].entry.time <= turn.entry.time }
+  }
+
+  // Each wait is the one that would be worked out afresh, even in a turn that's shared.
+  claim if @turns.first() is some(first) { first.wait == Distribution.certain(0) }
+  claim every i in 1..@turns.size {
+    @turns[i].wait == @turns[i - 1].wait_at(@turns[i].entry.time)
   }
 
 // The chances of having started and of having finished by a time of day, each out of its total.
@@ -49,6 +58,15 @@ pub proof fn no_early_or_overlapping_start(forecast: Forecast, at: Int, time: In
   }
 }
 
+// A forecast, and so every figure from it, depends only on its session and its entries.
+pub proof fn same_entries_same_forecast(a: Forecast, b: Forecast) {
+  require a.session == b.session, a.turns.size == b.turns.size
+  require every i, turn in a.turns { turn.entry == b.turns[i].entry }
+  claim a == b
+
+  prove every i in 0..a.turns.size { a.turns[i] == b.turns[i] }
+}
+
 pub fn Forecast.of(template: Template) -> Forecast {
   claim result.session == template.session and result.covers(template.entries)
 
@@ -67,6 +85,19 @@ pub fn Forecast.first(self, count: Size) -> Forecast {
   Forecast { session: @session, turns: copy @turns[..count] }
 }
 
+// Returns the forecast for all of the entries but the one at this position.
+pub fn Forecast.without(self, at: Size) -> Forecast {
+  require at < @turns.size
+  claim result.session == @session and result.turns.size == @turns.size - 1
+  claim every i, turn in result.turns {
+    turn.entry == @turns[if i < at { i } else { i + 1 }].entry
+  }
+
+  var forecast = @first(at)
+  for later in @turns[at + 1..] { forecast.push(later.entry) }
+  forecast
+}
+
 // Adds the next slot or break, which can't be earlier than the last.
 pub fn Forecast.push(edit self, entry: Entry) {
   claim @turns.size == (old @turns).size + 1 and @turns[@turns.size - 1].entry == entry
@@ -74,7 +105,7 @@ pub fn Forecast.push(edit self, entry: Entry) {
   claim @session == old @session
 
   wait = if @turns.last() is some(previous) {
-    previous.backlog.minus(previous.minutes_until(entry.time))
+    previous.wait_at(entry.time)
   } else {
     Distribution.certain(0)
   }
@@ -162,6 +193,9 @@ pub fn Forecast.total_wait(self) -> Fraction {
   for turn in @turns { sum = sum.add(turn.patient_wait()) }
   sum
 }
+
+// Returns the wait of whatever follows this turn, if it's booked for `time`.
+fn Turn.wait_at(self, time: TimeOfDay) -> Distribution { @backlog.minus(@minutes_until(time)) }
 
 fn Turn.minutes_until(self, time: TimeOfDay) -> Size {
   require @entry.time <= time
