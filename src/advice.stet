@@ -1,6 +1,6 @@
 // Finds the best place for one change to a template.
 import ./forecast { Forecast, same_entries_same_forecast }
-import ./fraction { Fraction }
+import ./fraction { Fraction, at_most_is_transitive }
 import ./template { Entry, Length, Limit, Template, TimeOfDay, VisitType }
 
 // The entry to add or to leave out, its position in the template, and the forecast after that.
@@ -13,6 +13,11 @@ pub fn best_extra(current: Forecast, visit: VisitType, grid: Length, limit: Limi
   claim if result is some(extra) { is_safe_extra(extra, current, limit) }
   claim if result is some(extra) { extra.entry.activity == :visit(visit) }
   claim if result is some(extra) { is_open_time(extra.entry.time, current, grid) }
+
+  // The worst chance that's printed beside it is within the limit too.
+  claim if result is some(extra) {
+    if extra.forecast.worst_chance(limit) returns worst { worst.is_at_most(limit.chance) }
+  }
 
   // Late times are the quickest to try, and the best so far cuts the earlier trials short.
   var best: Trial? = none
@@ -107,12 +112,22 @@ fn increase(before: Fraction, after: Fraction) -> Fraction {
 pub fn best_gap(current: Forecast, limit: Limit) -> Change? {
   claim if result is some(gap) { is_one_slot_less(gap, current) }
 
+  // Giving up a slot never leaves the worst one worse off.
+  claim if result is some(gap) {
+    gap.forecast.worst_chance(limit).is_at_most(current.worst_chance(limit))
+  }
+
   var best: Change? = none, least = Strain.of(current, limit)
+  spec worst_now = least.worst_chance
   for at, turn in current.turns {
+    invariant least.worst_chance.is_at_most(worst_now)
+    invariant if best is some(gap) { least.worst_chance == gap.forecast.worst_chance(limit) }
+
     if not turn.entry.is_slot() { continue }
     forecast = current.without(at)
     strain = Strain.of(forecast, limit)
     if strain.is_less_than(least) {
+      proof at_most_is_transitive(strain.worst_chance, least.worst_chance, worst_now)
       best = Change { entry: turn.entry, at, forecast }
       least = strain
     }

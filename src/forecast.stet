@@ -125,11 +125,18 @@ pub fn Turn.is_within(self, limit: Limit) -> Bool {
   not @entry.is_slot() or @long_wait_chance(limit).compare(limit.chance) <= 0
 }
 
-pub spec fn Turn.keeps(self, limit: Limit) -> Bool {
-  long_waits = @wait.total.value() - @wait.weight_up_to(limit.long_wait)
+pub spec fn Turn.keeps(self, limit: Limit) -> Bool { @risks_at_most(limit.long_wait, limit.chance) }
+
+// The chance of a wait of more than `long_wait` minutes, out of the wait's total.
+pub spec fn Turn.long_waits(self, long_wait: Int) -> Int {
+  @wait.total.value() - @wait.weight_up_to(long_wait)
+}
+
+// It's a break, or its chance of a wait of more than `long_wait` minutes is at most `chance`.
+pub spec fn Turn.risks_at_most(self, long_wait: Int, chance: Fraction) -> Bool {
   @entry.activity is :on_break(_)
-    or long_waits * limit.chance.denominator.value()
-      <= limit.chance.numerator.value() * @wait.total.value()
+    or @long_waits(long_wait) * chance.denominator.value()
+      <= chance.numerator.value() * @wait.total.value()
 }
 
 // Returns the minutes from the session's start to its first slot or break.
@@ -170,6 +177,13 @@ pub fn Forecast.overtime(self) -> Fraction {
 
 // Returns the highest chance of a long wait in any slot.
 pub fn Forecast.worst_chance(self, limit: Limit) -> Fraction {
+  claim every turn in @turns { turn.risks_at_most(limit.long_wait, result) }
+  claim result.is_zero() or any turn in @turns {
+    turn.entry.activity is :visit(_)
+      and result.numerator.value() == turn.long_waits(limit.long_wait)
+      and result.denominator.value() == turn.wait.total.value()
+  }
+
   var worst = Fraction.whole(0)
   for turn in @turns {
     chance = turn.long_wait_chance(limit)

@@ -45,6 +45,15 @@ pub fn Fraction.compare(self, other: Fraction) -> Int {
   @numerator.mul(other.denominator).compare(other.numerator.mul(@denominator))
 }
 
+pub spec fn Fraction.is_at_most(self, other: Fraction) -> Bool {
+  @numerator.value() * other.denominator.value() <= other.numerator.value() * @denominator.value()
+}
+
+pub proof fn at_most_is_transitive(a: Fraction, b: Fraction, c: Fraction) {
+  require a.is_at_most(b), b.is_at_most(c)
+  claim a.is_at_most(c)
+}
+
 // The sum is over the least common denominator, so that a long sum doesn't keep growing.
 pub fn Fraction.add(self, other: Fraction) -> Fraction {
   common = @denominator.gcd(other.denominator)
