@@ -14,6 +14,12 @@ pub fn best_extra(current: Forecast, visit: VisitType, grid: Length, limit: Limi
   claim if result is some(extra) { extra.entry.activity == :visit(visit) }
   claim if result is some(extra) { is_open_time(extra.entry.time, current, grid) }
 
+  // A visit of its average length would be over by the session's end.
+  claim if result is some(extra) {
+    visit.lengths.minutes_above(0)
+      <= (current.session.end - extra.entry.time) * visit.lengths.total.value()
+  }
+
   // The worst chance that's printed beside it is within the limit too.
   claim if result is some(extra) {
     if extra.forecast.worst_chance(limit) returns worst { worst.is_at_most(limit.chance) }

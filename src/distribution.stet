@@ -1,6 +1,6 @@
 // The exact chances of a whole number of minutes, such as a visit's length or a backlog.
 import big { Nat }
-import ./fraction { Chance, Fraction }
+import ./fraction { Chance, Fraction, divide_exactly }
 
 // The chance of `m` minutes is `weights[m]` out of `total`. With one denominator for them all, no
 // step has to reduce a fraction.
@@ -24,6 +24,15 @@ pub spec fn Distribution.weight_up_to(self, minutes: Int) -> Int {
   sum_of(@weights[..min(max(minutes + 1, 0), @weights.size)])
 }
 
+// The expected minutes beyond a mark and short of it, each out of `total`.
+pub spec fn Distribution.minutes_above(self, mark: Int) -> Int {
+  range_list(0, @weights.size).sum(minutes => @weight_at(minutes) * max(minutes - mark, 0))
+}
+
+pub spec fn Distribution.minutes_below(self, mark: Int) -> Int {
+  range_list(0, min(mark, @weights.size)).sum(minutes => @weight_at(minutes) * (mark - minutes))
+}
+
 pub fn Distribution.certain(minutes: Size) -> Distribution {
   claim result.weight_at(minutes) == result.total.value()
 
@@ -32,20 +41,47 @@ pub fn Distribution.certain(minutes: Size) -> Distribution {
   Distribution { weights, total: Nat.from_u64(1) }
 }
 
+// This outcome's chance, out of `total`.
+pub spec fn Outcome.weight_in(self, total: Nat) -> Int {
+  @chance.numerator.value() * (total.value() / @chance.denominator.value())
+}
+
+// The chance that these outcomes give to this many minutes, out of `total`.
+pub spec fn given_weight(outcomes: [Outcome], minutes: Int, total: Nat) -> Int {
+  outcomes.sum(outcome => if outcome.minutes == minutes { outcome.weight_in(total) } else { 0 })
+}
+
 // Returns none unless the chances total exactly one. Outcomes with the same minutes add up.
 pub fn Distribution.of(outcomes: [Outcome]) -> Distribution? {
+  // Each outcome keeps exactly the chance that it was given.
+  claim if result is some(made) {
+    every outcome in outcomes {
+      outcome.chance.equals(outcome.weight_in(made.total), made.total.value())
+    }
+  }
+
+  claim if result is some(made) {
+    every minutes: Int {
+      made.weight_at(minutes) == given_weight(outcomes, minutes, made.total)
+    }
+  }
+
   var sum = Fraction.whole(0)
   for outcome in outcomes { sum = sum.add(outcome.chance) }
 
   // The sum's denominator is a multiple of every chance's.
   total = sum.denominator
   var weights = List<Nat>()
-  for outcome in outcomes {
+  for at, outcome in outcomes {
+    invariant every minutes: Int {
+      weight_in(weights, minutes) == given_weight(outcomes[..at], minutes, total)
+    }
+
     if outcome.chance.is_zero() { continue }
-    scale = total.div_rem(outcome.chance.denominator) else panic("a denominator is never 0")
+    scale = divide_exactly(total, outcome.chance.denominator)
     weights.grow_to(outcome.minutes + 1, Nat.zero())
     edit weight = weights[outcome.minutes]
-    weight = weight.add(outcome.chance.numerator.mul(scale.quotient))
+    weight = weight.add(outcome.chance.numerator.mul(scale))
   }
 
   if add_up(weights).compare(total) != 0 { return none }
@@ -140,8 +176,13 @@ pub fn Distribution.chance_above(self, minutes: Size) -> Fraction {
 
 // Returns the expected minutes beyond `mark`, where an outcome at or under the mark counts as 0.
 pub fn Distribution.mean_above(self, mark: Size) -> Fraction {
+  claim result.numerator.value() == @minutes_above(mark)
+  claim result.denominator.value() == @total.value()
+
   var sum = Nat.zero()
   for minutes, weight in @weights {
+    invariant sum.value() == range_list(0, minutes).sum(m => @weight_at(m) * max(m - mark, 0))
+
     if minutes > mark and not weight.is_zero() { sum = sum.add(times(weight, minutes - mark)) }
   }
 
@@ -150,8 +191,16 @@ pub fn Distribution.mean_above(self, mark: Size) -> Fraction {
 
 // Returns the expected minutes short of `mark`, where an outcome at or over the mark counts as 0.
 pub fn Distribution.mean_below(self, mark: Size) -> Fraction {
+  claim result.numerator.value() == @minutes_below(mark)
+  claim result.denominator.value() == @total.value()
+
   var sum = Nat.zero()
-  for minutes, weight in @weights.first_items(mark) { sum = sum.add(times(weight, mark - minutes)) }
+  for minutes, weight in @weights.first_items(mark) {
+    invariant sum.value() == range_list(0, minutes).sum(m => @weight_at(m) * (mark - m))
+
+    sum = sum.add(times(weight, mark - minutes))
+  }
+
   @share(sum)
 }
 

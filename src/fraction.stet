@@ -140,7 +140,7 @@ fn Fraction.reduced(self) -> Fraction {
 }
 
 // `Nat.gcd` isn't proved, so this checks that dividing by its answer rounds nothing away.
-fn divide_exactly(number: Nat, factor: Nat) -> Nat {
+pub fn divide_exactly(number: Nat, factor: Nat) -> Nat {
   claim factor.value() > 0 and result.value() * factor.value() == number.value()
 
   NatDivision { quotient, remainder } = divide(number, factor)
