@@ -57,11 +57,7 @@ pub spec fn is_safe_extra(extra: Change, current: Forecast, limit: Limit) -> Boo
 pub spec fn is_open_time(time: Int, current: Forecast, grid: Length) -> Bool {
   current.session.start <= time < current.session.end
     and (time - current.session.start) % grid == 0
-    and every turn in current.turns {
-      if turn.entry.activity is :on_break(length) {
-        time < turn.entry.time or time >= turn.entry.time + length
-      }
-    }
+    and every turn in current.turns { not turn.entry.blocks(time) }
 }
 
 // A visit of average length has to fit before the session ends. Otherwise the best place would

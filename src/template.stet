@@ -71,5 +71,19 @@ pub fn Entry.is_break_at(self, time: TimeOfDay) -> Bool {
   @activity is :on_break(length) and @time <= time < @time + length
 }
 
+// It's a break that's planned to be going on at this time. This is apart from `is_break_at`, so
+// that a slip in that can't change the claims too.
+pub spec fn Entry.blocks(self, time: Int) -> Bool {
+  @activity is :on_break(length) and 0 <= time - @time < length
+}
+
+// Every break ends within the session, and no slot or other break is booked during one.
+pub spec fn breaks_are_clear(entries: [Entry], session: Period) -> Bool {
+  every i, entry in entries {
+    not entry.blocks(session.end)
+      and every j, other in entries { i == j or not entry.blocks(other.time) }
+  }
+}
+
 // Writes a time as in "09:05".
 pub fn clock_text(time: TimeOfDay) -> Text { "{(time / 60).zero_pad(2)}:{(time % 60).zero_pad(2)}" }

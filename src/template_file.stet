@@ -2,7 +2,9 @@
 // together.
 import ./fraction { Chance }
 import ./statement { Statement }
-import ./template { Entry, Length, Limit, Period, Template, TimeOfDay, VisitType, clock_text }
+import ./template {
+  Entry, Length, Limit, Period, Template, TimeOfDay, VisitType, breaks_are_clear, clock_text,
+}
 
 const default_grid: Length = 5
 
@@ -12,6 +14,8 @@ pub data InvalidTemplate { line_number: Int?, message: Text }
 data Line { number: Int, statement: Statement }
 
 pub fn parse(text: Str) -> Template {
+  claim if succeeds { breaks_are_clear(result.entries, result.session) }
+
   lines = parse_lines(text)
   var template = read_settings(lines)
   Template { ..template, entries: read_entries(lines, template) }
@@ -70,8 +74,19 @@ fn set_once<T>(edit setting: T?, take value: T, line: Line, keyword: Str) {
 
 // Returns the slots and breaks by time. Slots at the same time stay in the file's order.
 fn read_entries(lines: [Line], settings: Template) -> List<Entry> {
+  claim if succeeds { breaks_are_clear(result, settings.session) }
+  claim if succeeds {
+    every entry in result { settings.session.has(entry.time) }
+  }
+
+  claim if succeeds {
+    every i in 1..result.size { result[i - 1].time <= result[i].time }
+  }
+
   var entries = List<Entry>()
   for line in lines {
+    invariant breaks_are_clear(entries, settings.session)
+
     if line.statement is not :on_break(period) { continue }
     if period.start < settings.session.start or period.end > settings.session.end {
       fail line.mistake("this break isn't within the session")
@@ -85,6 +100,8 @@ fn read_entries(lines: [Line], settings: Template) -> List<Entry> {
   }
 
   for line in lines {
+    invariant breaks_are_clear(entries, settings.session)
+
     if line.statement is not :slot(time, name) { continue }
     visit = settings.visit_types.first_where(known => known.name == name)
       else fail line.mistake("there's no visit type called \"{name}\"")

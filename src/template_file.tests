@@ -59,3 +59,39 @@ test "breaks are within the session, and may touch but not overlap" {
   expect entries_in("{settings}break 9:00-12:00\nbreak 8:00-9:00")
     == "08:00 break of 60, 09:00 break of 180"
 }
+
+// These times count from 09:00, and some are outside the session, which is 09:02-09:10.
+type Minute = Int where 0 <= it <= 11
+type BreakLength = Int where 1 <= it <= 4
+type Booking = slot(Minute) | rest(Minute, BreakLength)
+type Bookings = List<Booking> where it.size <= 5
+
+test "a template is refused just when its bookings clash or leave the session" (
+  bookings: Bookings,
+) {
+  var text = "session 9:02-9:10\nlong-wait 0\nlimit 0%\nvisit a 10\n"
+  var slots_at = [0; 16], breaks_at = [0; 16]
+  for booking in bookings {
+    match booking {
+      :slot(time) => {
+        text.add("slot 9:{time.zero_pad(2)} a\n")
+        slots_at[time] += 1
+      }
+      :rest(time, length) => {
+        text.add("break 9:{time.zero_pad(2)}-9:{(time + length).zero_pad(2)}\n")
+        for minute in time..time + length { breaks_at[minute] += 1 }
+      }
+    }
+  }
+
+  fits = every minute in 0..16 {
+    if 2 <= minute < 10 {
+      breaks_at[minute] + min(slots_at[minute], 1) <= 1
+    } else {
+      breaks_at[minute] + slots_at[minute] == 0
+    }
+  }
+
+  expect (mistake_in(text) == "no mistake") == fits
+  if fits { expect parse(text).entries.size == bookings.size }
+}
