@@ -67,3 +67,27 @@ test "every figure matches a model that plays out each possible day" (clinic: mo
   expect forecast.total_wait().exact_text() == model.exact_text(odds.total_wait)
   expect forecast.worst_chance(template.limit).exact_text() == model.exact_text(odds.worst_chance())
 }
+
+// The model can't play out a day of this size, and all of its chances are in quarters.
+type SlotTypes = [Bool; 20]
+type Spacing = Int where 0 <= it <= 24
+
+test "every minute of a full day is work or idle" (is_new: SlotTypes, spacing: Spacing) {
+  var text = "session 8:07-16:00\nlong-wait 15\nlimit 30%\nbreak 15:50-16:00\n"
+  text.add("visit new 20 31 47 no-show 1/7\nvisit review 7=12.5% 13=54.2% 26=33.3% no-show 9%\n")
+  for number, is_new_visit in is_new {
+    time = template.clock_text(8 * 60 + 10 + number * spacing)
+    text.add("slot {time} {if is_new_visit { "new" } else { "review" }}\n")
+  }
+
+  forecast = Forecast.of(template_file.parse(text))
+  var overtime = Fraction.whole(0)
+  for at in 0..forecast.turns.size { overtime = overtime.add(forecast.overtime_in(at)) }
+  expect overtime.compare(forecast.overtime()) == 0
+
+  // A new visit is expected to take 28 minutes, a review 15.08689 and the break 10.
+  new_count = is_new.count(each => each)
+  work = Fraction.whole(new_count * 2_800_000 + (20 - new_count) * 1_508_689 + 1_000_000)
+    .mul(Fraction.one_in(100_000))
+  expect work.add(forecast.idle()).compare(Fraction.whole(473).add(overtime)) == 0
+}

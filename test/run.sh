@@ -29,6 +29,11 @@ END
 expect_exit 0 "$PROGRAM" in
 expect_text out '08:15  review       15   15.0   2.5      50.0%   1.3       3.8  over limit'
 
+if [ -w /dev/full ]; then
+  expect_exit 3 sh -c '"$PROGRAM" in > /dev/full'
+  expect_text err 'the output is incomplete'
+fi
+
 echo 'slot 8:30 review' >> in
 expect_exit 1 "$PROGRAM" < in
 expect_text err "line 7: 08:30 isn't within the session"
