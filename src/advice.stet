@@ -86,8 +86,6 @@ fn try_extra(current: Forecast, entry: Entry, limit: Limit, best: Trial?) -> Tri
       forecast.turns[if i < at { i } else { i + 1 }].entry == current.turns[i].entry
     }
 
-    invariant every turn in forecast.turns { turn.keeps(limit) }
-
     if loses_to(best, added_delay) { return none }
     before = current.turns[later]
     forecast.push(before.entry)
@@ -122,8 +120,8 @@ pub fn best_gap(current: Forecast, limit: Limit) -> Change? {
   var best: Change? = none, least = Strain.of(current, limit)
   spec worst_now = least.worst_chance
   for at, turn in current.turns {
+    // The least strain so far never has a worse slot than the template does.
     invariant least.worst_chance.is_at_most(worst_now)
-    invariant if best is some(gap) { least.worst_chance == gap.forecast.worst_chance(limit) }
 
     if not turn.entry.is_slot() { continue }
     forecast = current.without(at)

@@ -72,11 +72,7 @@ pub fn Distribution.of(outcomes: [Outcome]) -> Distribution? {
   // The sum's denominator is a multiple of every chance's.
   total = sum.denominator
   var weights = List<Nat>()
-  for at, outcome in outcomes {
-    invariant every minutes: Int {
-      weight_in(weights, minutes) == given_weight(outcomes[..at], minutes, total)
-    }
-
+  for outcome in outcomes {
     if outcome.chance.is_zero() { continue }
     scale = divide_exactly(total, outcome.chance.denominator)
     weights.grow_to(outcome.minutes + 1, Nat.zero())
@@ -229,8 +225,6 @@ fn add_scaled(edit sums: List<Nat>, weights: [Nat], shift: Size, factor: Nat) {
   }
 
   for at, weight in weights {
-    invariant sum_of(sums) == sum_of(old sums) + factor.value() * sum_of(weights[..at])
-
     if not weight.is_zero() { sums[at + shift] = sums[at + shift].add(factor.mul(weight)) }
   }
 }

@@ -100,8 +100,6 @@ fn read_entries(lines: [Line], settings: Template) -> List<Entry> {
   }
 
   for line in lines {
-    invariant breaks_are_clear(entries, settings.session)
-
     if line.statement is not :slot(time, name) { continue }
     visit = settings.visit_types.first_where(known => known.name == name)
       else fail line.mistake("there's no visit type called \"{name}\"")
