@@ -13,6 +13,8 @@ SPEC.md is silent on these. Each says what the program does until the owner deci
   with the lowest chance of a long wait.
 - **May an extra booking go in the last few minutes?** Only if a visit of its average length fits
   before the session ends. Otherwise the last time on the grid would nearly always be the best.
+- **Should a gap say which of two identical slots it means?** It gives only the time and the visit type.
+  That's ambiguous if three slots share a time, and another type is between two of the same type.
 
 ## Rules that always hold
 1. No visit starts before its appointment.
@@ -22,6 +24,8 @@ SPEC.md is silent on these. Each says what the program does until the owner deci
 5. An extra booking is suggested only if every slot, including the new one, remains within the
    desk's waiting limit.
 6. Nothing is rounded until it's printed.
+7. No slot, including an extra booking, is outside the session or during a break.
+8. The figures beside a suggestion are those of the template with just that one change.
 
 ## Other rules
 - Patients who come are on time, the clinician is ready at the session's start, and no visit's length

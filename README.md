@@ -79,19 +79,44 @@ is the highest chance of a long wait, and Total wait is the expected waiting of 
 - **A gap** is a slot to leave unbooked, for catching up. It's the one that lowers Worst slot most.
 
 ## What's proved, and what's tested
-Proved, of the forecast that the report is written from:
+The proofs run from the template once it's been read to the forecast that the report is written from.
+They don't cover the text that's read or printed, and they say nothing of a run that crashes or runs
+out of memory.
+
+Proved, of the forecast:
 - Each slot's waiting chances total exactly one.
 - No visit starts before its appointment or overlaps another visit or a break. From a slot's time on,
   its chance of having started is exactly the chance that the slot or break before it is over.
 - A no-show takes no time, and a break takes its whole length. Each slot's backlog is exactly its wait
   plus the time that it takes.
-- If an extra booking is suggested, every slot is within the limit, including the new one, and none
-  of the other slots or breaks is dropped or moved.
+- Long wait is the exact chance of a wait of more than the template's minutes, and Worst slot is the
+  highest of those in any slot.
+- It depends only on the session, the slots and the breaks. So a suggestion's forecast is the one that
+  a template with that change would have.
+
+Proved, of a suggestion if one is made:
+- An extra booking keeps every slot within the limit, including the new one. It's on the grid, within
+  the session and outside every break, and a visit of its average length fits before the session ends.
+  It comes after any slot at its time, and none of the other slots or breaks is dropped or moved.
+- A gap is a slot and never a break. Its forecast is that of the template less just that one slot, and
+  its Worst slot is no higher than before.
+
+Proved, of the template and the arithmetic:
+- If a template is accepted, its slots and breaks are in order of time and within the session, and
+  nothing is booked during a break.
+- A visit type keeps exactly the chances that were read for its lengths.
+- Adding, subtracting, multiplying and reducing fractions, and taking a mean, round nothing. That
+  rests on one check that's made on every run: dividing by a common factor leaves no remainder.
+- A figure is rounded to the nearest tenth, with a half rounded up. Writing its digits is only tested.
 
 Only tested:
-- The expected minutes, that a place for an extra booking is found whenever there is one, and that the
-  suggested booking and gap are the best. These and the waiting chances are compared with a model that
-  plays out every possible day of small generated clinics.
-- Reading the template, and rounding and printing the report.
+- That the right means are put together for Takes, Wait, Idle, Overtime and Total wait, and that each
+  figure is printed in its own place.
+- That an extra booking or a gap is found whenever there is one, and that it's the best.
+- Reading each line, and that a good template is accepted with none of its lines dropped.
+- The messages, the exit codes, and that only what's certain or impossible prints as 100.0% or 0.0%.
 
-That slots and breaks are in order of time and within the session is checked on every run.
+For the first two, every word and figure of the report and of `--waits`, rounded and exact, is compared
+with a model that plays out every possible day. Its generated clinics open at any time, last 16 minutes
+and have up to five slots and three breaks. On generated days of 20 slots, the tests check only that
+work, idle time and overtime add up.
