@@ -200,7 +200,11 @@ pub fn Distribution.mean_below(self, mark: Size) -> Fraction {
   @share(sum)
 }
 
-pub fn Distribution.mean(self) -> Fraction { @mean_above(0) }
+pub fn Distribution.mean(self) -> Fraction {
+  claim result.equals(@minutes_above(0), @total.value())
+
+  @mean_above(0)
+}
 
 fn Distribution.share(self, take weight: Nat) -> Fraction {
   Fraction { numerator: weight, denominator: @total }

@@ -116,7 +116,12 @@ pub fn Forecast.push(edit self, entry: Entry) {
 }
 
 // Returns the chance of a long wait for a patient who comes.
-pub fn Turn.long_wait_chance(self, limit: Limit) -> Fraction { @wait.chance_above(limit.long_wait) }
+pub fn Turn.long_wait_chance(self, limit: Limit) -> Fraction {
+  claim result.numerator.value() == @long_waits(limit.long_wait)
+  claim result.denominator.value() == @wait.total.value()
+
+  @wait.chance_above(limit.long_wait)
+}
 
 // A late break keeps no patient waiting by itself, so only slots can be over the limit.
 pub fn Turn.is_within(self, limit: Limit) -> Bool {
