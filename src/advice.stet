@@ -13,11 +13,8 @@ pub fn best_extra(current: Forecast, visit: VisitType, grid: Length, limit: Limi
   claim if result is some(extra) { is_safe_extra(extra, current, limit) }
   claim if result is some(extra) { extra.entry.activity == :visit(visit) }
   claim if result is some(extra) { is_open_time(extra.entry.time, current, grid) }
-
-  // A visit of its average length would be over by the session's end.
   claim if result is some(extra) {
-    visit.lengths.minutes_above(0)
-      <= (current.session.end - extra.entry.time) * visit.lengths.total.value()
+    fits_on_average(visit, current.session.end - extra.entry.time)
   }
 
   // The worst chance that's printed beside it is within the limit too.
@@ -28,8 +25,17 @@ pub fn best_extra(current: Forecast, visit: VisitType, grid: Length, limit: Limi
   // Late times are the quickest to try, and the best so far cuts the earlier trials short.
   var best: Trial? = none
   for step in reverse 0..(current.session.end - current.session.start).ceil_div(grid) {
+    // Only a time that `can_book` allowed is ever the best so far.
+    invariant if best is some(trial) {
+      is_open_time(trial.extra.entry.time, current, grid)
+        and fits_on_average(visit, current.session.end - trial.extra.entry.time)
+    }
+
     time = current.session.start + step * grid
     if not can_book(current, visit, time) { continue }
+
+    // A whole number of steps from the start is on the grid, and the loop stops short of the end.
+    prove (time - current.session.start) % grid == 0 and time < current.session.end
     entry = Entry { time, activity: :visit(copy visit) }
     if try_extra(current, entry, limit, best) is some(trial) { best = trial }
   }
@@ -60,9 +66,19 @@ pub spec fn is_open_time(time: Int, current: Forecast, grid: Length) -> Bool {
     and every turn in current.turns { not turn.entry.blocks(time) }
 }
 
+// A visit of this type's average length takes no more than this many minutes.
+pub spec fn fits_on_average(visit: VisitType, minutes: Int) -> Bool {
+  visit.lengths.minutes_above(0) <= minutes * visit.lengths.total.value()
+}
+
 // A visit of average length has to fit before the session ends. Otherwise the best place would
 // nearly always be the last few minutes, where there's nobody left to delay.
 fn can_book(current: Forecast, visit: VisitType, time: TimeOfDay) -> Bool {
+  claim if result { fits_on_average(visit, current.session.end - time) }
+  claim if result {
+    every turn in current.turns { not turn.entry.blocks(time) }
+  }
+
   visit.lengths.mean().compare(Fraction.whole(current.session.end - time)) <= 0
     and not current.turns.any(turn => turn.entry.is_break_at(time))
 }

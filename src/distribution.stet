@@ -201,7 +201,8 @@ pub fn Distribution.mean_below(self, mark: Size) -> Fraction {
 }
 
 pub fn Distribution.mean(self) -> Fraction {
-  claim result.equals(@minutes_above(0), @total.value())
+  claim result.numerator.value() == @minutes_above(0)
+  claim result.denominator.value() == @total.value()
 
   @mean_above(0)
 }
