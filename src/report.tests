@@ -42,6 +42,27 @@ test "a gap names the slot to leave unbooked" {
     .contains("gap          08:00 long        0.0%         0.0  30.0       0.0\n")
 }
 
+test "a gap says which slot it means, of those that share a time" {
+  // Without the first a, no wait is long. Without the second, b still waits ten minutes.
+  text = "session 8:00-9:00\nlong-wait 5\nlimit 25%\nvisit a 10\nvisit b 1\n"
+  report = write(template_file.parse("{text}slot 8:00 a\nslot 8:00 b\nslot 8:00 a"), :rounded)
+  expect without_padding(report).has("gap 08:00 a (1 of 3) 0.0% 1.0 49.0 0.0")
+}
+
+test "an extra double booking says where it goes among the slots at its time" {
+  // If the long visit were seen first, the short one would be over the limit.
+  text = "session 8:00-8:15\nlong-wait 5\nlimit 25%\ngrid 15\nvisit long 10\nvisit short 5\n"
+  report = write(template_file.parse("{text}slot 8:00 short"), :rounded)
+  expect without_padding(report).has("extra long 08:00 (2 of 2) 0.0% 5.0 0.0 0.0")
+}
+
+test "the waits of a double booking are told apart" {
+  text = "session 8:00-9:00\nlong-wait 5\nlimit 25%\nvisit a 10\n"
+    + "slot 8:00 a\nslot 8:00 a\nslot 8:30 a"
+  expect without_padding(write_waits(template_file.parse(text), :rounded))[1..]
+    == ["08:00 a (1 of 2) 0 100.0%", "08:00 a (2 of 2) 10 100.0%", "08:30 a 0 100.0%"]
+}
+
 test "exact figures are fractions in lowest terms" {
   expect report_of("visit a 20 25 31\nslot 8:00 a\nslot 8:20 a", :exact)
     .contains("08:20  a           20   76/3  16/3        2/3     0      32/3  over limit\n")
