@@ -82,7 +82,7 @@ fn Printer.advice_table(self, odds: Odds) -> List<Text> {
   lines
 }
 
-fn Printer.figures(self, odds: Odds) -> Text {
+pub fn Printer.figures(self, odds: Odds) -> Text {
   "{@chance(odds.worst_chance())} {@minutes(odds.total_wait)} "
     + "{@minutes(odds.idle)} {@minutes(odds.overtime)}"
 }

@@ -1,3 +1,4 @@
+import ./desk
 import ./model
 import ./model_report { Printer }
 import ./template_file
@@ -68,20 +69,40 @@ test "exact figures are fractions in lowest terms" {
     .contains("08:20  a           20   76/3  16/3        2/3     0      32/3  over limit\n")
 }
 
-test "the waiting chances that are printed for each slot total exactly one" (clinic: model.Clinic) {
-  var sum = Fraction.whole(0), slots = 0
+test "the waiting chances that are printed for each slot total exactly one" (
+  drawn: model.Clinic,
+  is_crowded: Bool,
+) {
+  clinic = if is_crowded { desk.crowded(drawn) } else { drawn }
+  var sums = Map<Text, Fraction>()
   for line in write_waits(template_file.parse(clinic.text()), :exact).lines()[1..] {
-    word = line.words().last() else panic("a row isn't blank")
-    sum = sum.add(
-      Fraction.parse(if word == "1" { "1/1" } else { word }) else panic("that's a chance")
-    )
-    if sum.exact_text() == "1" {
-      sum = Fraction.whole(0)
-      slots += 1
-    }
+    (slot, _) = desk.split_row(line, 2)
+    (_, word) = desk.split_row(line, 1)
+    chance = Fraction.parse(if word == "1" { "1/1" } else { word }) else panic("that's a chance")
+    edit sum = sums.get_or_insert(slot, Fraction.whole(0))
+    sum = sum.add(chance)
   }
 
-  expect sum.is_zero() and slots == clinic.bookings().count(each => each.is_slot())
+  expect sums.all((_, sum) => sum.exact_text() == "1")
+  expect sums.size == clinic.bookings().count(each => each.is_slot())
+}
+
+test "however the desk follows a suggestion, it gets the figures beside it" (
+  drawn: model.Clinic,
+  is_crowded: Bool,
+) {
+  clinic = if is_crowded { desk.crowded(drawn) } else { drawn }
+  printer = Printer { clinic, is_exact: true }
+  for line in write(template_file.parse(clinic.text()), :exact).lines() {
+    if not line.starts_with("extra") and not line.starts_with("gap") { continue }
+    if line.ends_with("no room") or line.ends_with("not needed") { continue }
+    (words, figures) = desk.split_row(line, 4)
+    meant = desk.readings(clinic).filter(reading => reading.words == words)
+    expect not meant.is_empty()
+    for reading in meant {
+      expect printer.figures(clinic.play(reading.bookings)) == figures
+    }
+  }
 }
 
 fn without_padding(text: Str) -> List<Text> {
