@@ -13,8 +13,6 @@ SPEC.md is silent on these. Each says what the program does until the owner deci
   with the lowest chance of a long wait.
 - **May an extra booking go in the last few minutes?** Only if a visit of its average length fits
   before the session ends. Otherwise the last time on the grid would nearly always be the best.
-- **Should a gap say which of two identical slots it means?** It gives only the time and the visit type.
-  That's ambiguous if three slots share a time, and another type is between two of the same type.
 
 ## Rules that always hold
 1. No visit starts before its appointment.
@@ -25,13 +23,14 @@ SPEC.md is silent on these. Each says what the program does until the owner deci
    desk's waiting limit.
 6. Nothing is rounded until it's printed.
 7. No slot, including an extra booking, is outside the session or during a break.
-8. The figures beside a suggestion are those of the template with just that one change.
+8. A suggestion's words describe just one change, and the figures beside it are those of the template
+   with that change.
 
 ## Other rules
 - Patients who come are on time, the clinician is ready at the session's start, and no visit's length
   or no-show affects another's.
-- Patients are seen in order of appointment. A double booking is seen in the file's order, and an
-  extra booking after those already at its time.
+- Patients are seen in order of appointment. An extra booking is only tried after those already at its
+  time.
 - A patient who is booked before a break is seen before it, however late that makes the break.
 - A break that's pushed past the session's end counts as overtime. The limit doesn't apply to breaks.
 - A chance that equals the limit is within it. The comparison is exact, so a slot that prints as 30.0%

@@ -52,7 +52,7 @@ starts a comment. [examples/morning.txt](examples/morning.txt) is a whole one.
 | `limit 30%` | Required. The highest chance of a long wait that the desk accepts in any slot. |
 | `visit review 10=30% 15=45% 25=25% no-show 10%` | A visit type: its one-word name, its lengths in whole minutes with chances that total exactly 100%, and its no-show chance. |
 | `visit phone 5 10` | Lengths without chances are equally likely. Without `no-show`, everyone comes. |
-| `slot 08:30 review` | An appointment. Two at the same time are a double booking. |
+| `slot 08:30 review` | An appointment. Two at the same time are a double booking, and are seen in the order of their lines. |
 | `break 10:15-10:30` | A break. If the clinician is behind, it starts late and is still taken in full. |
 | `grid 10` | An extra booking is tried every this many minutes from the session's start. The default is 5. |
 
@@ -77,6 +77,10 @@ is the highest chance of a long wait, and Total wait is the expected waiting of 
   every slot within the limit. It isn't put in a break, or so late that a visit of its average length
   would end after the session. If no time is left, the row says `no room`.
 - **A gap** is a slot to leave unbooked, for catching up. It's the one that lowers Worst slot most.
+
+Where slots share a time, a suggestion and `--waits` say which one they mean. A gap at
+`08:00 review (2 of 3)` is the second of the three slots at 08:00. An extra booking at `08:00 (2 of 2)`
+is seen after the slot that's already there, so write its line below that one's.
 
 ## What's proved, and what's tested
 The proofs run from the template once it's been read to the forecast that the report is written from.

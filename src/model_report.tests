@@ -10,12 +10,11 @@ pub fn Printer.report(self) -> List<Text> {
 }
 
 pub fn Printer.waits(self) -> List<Text> {
-  bookings = @clinic.bookings()
   var lines: List<Text> = ["Time Visit Wait Chance"]
-  for at, turn in @clinic.play(bookings).turns {
+  for at, turn in @clinic.play(@clinic.bookings()).turns {
     if not turn.is_slot { continue }
     for wait in turn.waits.keys().sorted() {
-      lines.push("{@place(bookings[at])} {wait} {@chance(turn.waits[wait])}")
+      lines.push("{@slot_name(at)} {wait} {@chance(turn.waits[wait])}")
     }
   }
 
@@ -68,14 +67,16 @@ fn Printer.advice_table(self, odds: Odds) -> List<Text> {
     lines.push(match @clinic.best_extra_time(number) {
       some(time) => {
         figures = @figures(@clinic.play_with_extra(time, number))
-        "extra type{number} {@clinic.clock(time)} {figures}"
+        sharing = @clinic.bookings().count(booking => booking.time == time) + 1
+        order = if sharing > 1 { " ({sharing} of {sharing})" } else { "" }
+        "extra type{number} {@clinic.clock(time)}{order} {figures}"
       }
       none => "extra type{number} no room"
     })
   }
 
   lines.push(match @clinic.best_gap_position() {
-    some(at) => "gap {@place(@clinic.bookings()[at])} {@figures(@clinic.play_without(at))}"
+    some(at) => "gap {@slot_name(at)} {@figures(@clinic.play_without(at))}"
     none => "gap not needed"
   })
 
@@ -85,6 +86,15 @@ fn Printer.advice_table(self, odds: Odds) -> List<Text> {
 pub fn Printer.figures(self, odds: Odds) -> Text {
   "{@chance(odds.worst_chance())} {@minutes(odds.total_wait)} "
     + "{@minutes(odds.idle)} {@minutes(odds.overtime)}"
+}
+
+fn Printer.slot_name(self, at: Int) -> Text {
+  bookings = @clinic.bookings()
+  var first = at, last = at
+  while bookings.get(first - 1)?.time == bookings[at].time { first -= 1 }
+  while bookings.get(last + 1)?.time == bookings[at].time { last += 1 }
+  order = if first < last { " ({at - first + 1} of {last - first + 1})" } else { "" }
+  @place(bookings[at]) + order
 }
 
 fn Printer.place(self, booking: Booking) -> Text {

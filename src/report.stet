@@ -20,16 +20,13 @@ pub fn write(template: Template, notation: Notation) -> Text {
 
 // Lists every wait that each slot can have, with its chance.
 pub fn write_waits(template: Template, notation: Notation) -> Text {
+  forecast = Forecast.of(template)
   var rows: List<List<Text>> = [["Time", "Visit", "Wait", "Chance"]]
-  for turn in Forecast.of(template).turns {
+  for at, turn in forecast.turns {
     if not turn.entry.is_slot() { continue }
+    name = label(turn.entry) + order_text(forecast, at)
     for wait in turn.wait.outcomes() {
-      rows.push([
-        clock_text(turn.entry.time),
-        label(turn.entry),
-        "{wait.minutes}",
-        notation.chance(wait.chance),
-      ])
+      rows.push([clock_text(turn.entry.time), name, "{wait.minutes}", notation.chance(wait.chance)])
     }
   }
 
@@ -96,15 +93,17 @@ fn advice_table(forecast: Forecast, template: Template, notation: Notation) -> T
   for visit in template.visit_types {
     name = "extra {visit.name}"
     rows.push(match advice.best_extra(forecast, visit, template.grid, template.limit) {
-      some(extra) =>
-        summary_row(name, clock_text(extra.entry.time), extra.forecast, template.limit, notation)
+      some(extra) => {
+        place = clock_text(extra.entry.time) + order_text(extra.forecast, extra.at)
+        summary_row(name, place, extra.forecast, template.limit, notation)
+      }
       none => [name, "no room"]
     })
   }
 
   rows.push(match advice.best_gap(forecast, template.limit) {
     some(gap) => {
-      place = "{clock_text(gap.entry.time)} {label(gap.entry)}"
+      place = "{clock_text(gap.entry.time)} {label(gap.entry)}{order_text(forecast, gap.at)}"
       summary_row("gap", place, gap.forecast, template.limit, notation)
     }
     none => ["gap", "not needed"]
@@ -135,4 +134,13 @@ fn label(entry: Entry) -> Text {
     :visit(visit) => visit.name
     :on_break(_) => "(break)"
   }
+}
+
+// Tells apart slots that share a time by the order in which they're seen, as in " (2 of 3)". It's
+// empty for a slot that has its time to itself.
+fn order_text(forecast: Forecast, at: Size) -> Text {
+  time = forecast.turns[at].entry.time
+  sharing = forecast.turns.count(turn => turn.entry.time == time)
+  ahead = forecast.turns[..at].count(turn => turn.entry.time == time)
+  if sharing == 1 { "" } else { " ({ahead + 1} of {sharing})" }
 }
