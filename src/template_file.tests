@@ -34,6 +34,11 @@ test "a file from Windows is read" {
   expect entries_in("\u{FEFF}{settings}slot 8:00 a\n".replace("\n", "\r\n")) == "08:00 a"
 }
 
+test "a comment doesn't swallow a slot that follows a lone CR or a pasted line break" {
+  ending = each("\r", "\u{2028}")
+  expect entries_in("{settings}slot 8:00 a # first{ending}slot 8:05 b\n") == "08:00 a, 08:05 b"
+}
+
 test "a setting is given exactly once" {
   expect mistake_in("") == "the template needs a line like: session 08:00-12:00"
   expect mistake_in("session 8:00-9:00\nlimit 5%") == "the template needs a line like: long-wait 15"
