@@ -39,6 +39,40 @@ test "a comment doesn't swallow a slot that follows a lone CR or a pasted line b
   expect entries_in("{settings}slot 8:00 a # first{ending}slot 8:05 b\n") == "08:00 a, 08:05 b"
 }
 
+// These are the line endings of the Unicode Standard.
+table Ending          | text: Str {
+  lf                  | "\n"
+  cr_lf               | "\r\n"
+  cr                  | "\r"
+  vertical_tab        | "\u{b}"
+  form_feed           | "\u{c}"
+  next_line           | "\u{85}"
+  line_separator      | "\u{2028}"
+  paragraph_separator | "\u{2029}"
+}
+
+data LineStyle { comment: Text?, ending: Ending }
+
+test "every line is read and counted, whatever its comment and its ending" (
+  styles: [LineStyle; 8],
+) {
+  plain = "{settings}slot 8:00 a\nbreak 9:00-9:15\nslot 9:15 b\n"
+  var text = ""
+  for index, line in plain.lines() {
+    text.add(line)
+    if styles[index].comment is some(drawn) {
+      var comment = " #{drawn}"
+      for ending in Ending.all { comment = comment.replace(ending.text, "") }
+      text.add(comment)
+    }
+
+    text.add(styles[index].ending.text)
+  }
+
+  expect parse(text) == parse(plain)
+  expect mistake_in("{text}grid") == "9: expected a line like: grid 5"
+}
+
 test "a setting is given exactly once" {
   expect mistake_in("") == "the template needs a line like: session 08:00-12:00"
   expect mistake_in("session 8:00-9:00\nlimit 5%") == "the template needs a line like: long-wait 15"
