@@ -1,5 +1,6 @@
 // Reads a whole template file, whose lines may come in any order, and checks that they fit
 // together.
+import unicode
 import ./fraction { Chance }
 import ./statement { Statement }
 import ./template {
@@ -23,7 +24,7 @@ pub fn parse(text: Str) -> Template {
 
 fn parse_lines(text: Str) -> List<Line> {
   var lines = List<Line>()
-  for index, line in text.trim_prefix("\u{FEFF}").lines() {
+  for index, line in split_lines(text.trim_prefix("\u{FEFF}")) {
     parsed = statement.parse(line) catch mistake {
       fail InvalidTemplate { line_number: index + 1, message: mistake.message }
     }
@@ -32,6 +33,15 @@ fn parse_lines(text: Str) -> List<Line> {
   }
 
   lines
+}
+
+// `lines` only knows LF and CR LF, and a comment mustn't run on past any other line ending.
+fn split_lines(text: Str) -> List<Str> {
+  text.lines().flat_map(line => unicode.split_where(line, ends_line))
+}
+
+fn ends_line(c: Char) -> Bool {
+  c is '\r' | '\u{b}' | '\u{c}' | '\u{85}' | '\u{2028}' | '\u{2029}'
 }
 
 // Returns the template without its slots and breaks.
