@@ -27,7 +27,7 @@ pub data Template {
   entries: List<Entry>,  // in the order that the clinician takes them
 }
   where every i in 1..entries.size { entries[i - 1].time <= entries[i].time },
-    every entry in entries { session.has(entry.time) }
+    every entry in entries { session.start <= entry.time < session.end }
 
 pub fn Period.has(self, time: Int) -> Bool { @start <= time < @end }
 

@@ -86,7 +86,7 @@ fn set_once<T>(edit setting: T?, take value: T, line: Line, keyword: Str) {
 fn read_entries(lines: [Line], settings: Template) -> List<Entry> {
   claim if succeeds { breaks_are_clear(result, settings.session) }
   claim if succeeds {
-    every entry in result { settings.session.has(entry.time) }
+    every entry in result { settings.session.start <= entry.time < settings.session.end }
   }
 
   claim if succeeds {
