@@ -39,7 +39,7 @@ gap           11:00 review        5.6%        15.4  51.4       5.6
 - With no file, the template is read from standard input.
 
 It exits with 1 for a mistake in the template, 2 for a wrong option or a file that can't be read,
-and 3 if output was lost.
+and 3 if output was lost. A closed pipe ends it quietly with 141.
 
 ## Writing a template
 A template is one clinician's session, within one day. Its lines may come in any order, and `#`
@@ -108,19 +108,22 @@ Proved, of a suggestion if one is made:
 Proved, of the template and the arithmetic:
 - If a template is accepted, its slots and breaks are in order of time and within the session, and
   nothing is booked during a break.
-- A visit type keeps exactly the chances that were read for its lengths.
+- Making a list of lengths and chances into a distribution changes none of them. Reading that list
+  from a visit's line is only tested.
 - Adding, subtracting, multiplying and reducing fractions, and taking a mean, round nothing. That
   rests on one check that's made on every run: dividing by a common factor leaves no remainder.
 - A figure is rounded to the nearest tenth, with a half rounded up. Writing its digits is only tested.
 
 Only tested:
-- That the right means are put together for Takes, Wait, Idle, Overtime and Total wait, and that each
-  figure is printed in its own place.
+- That the right means are put together for Takes, Wait, Idle, Overtime and Total wait, that the report
+  uses the template's own limit and grid, and that each figure is printed in its own place.
 - That an extra booking or a gap is found whenever there is one, and that it's the best.
+- That a suggestion's words lead to just the change that its figures are for, and that `--waits`
+  lists all of each slot's chances under a name of its own.
 - Reading each line, and that a good template is accepted with none of its lines dropped.
 - The messages, the exit codes, and that only what's certain or impossible prints as 100.0% or 0.0%.
 
-For the first two, every word and figure of the report and of `--waits`, rounded and exact, is compared
+For the first three, every word and figure of the report and of `--waits`, rounded and exact, is compared
 with a model that plays out every possible day. Its generated clinics open at any time, last 16 minutes
 and have up to five slots and three breaks. On generated days of 20 slots, the tests check only that
 work, idle time and overtime add up.
