@@ -13,6 +13,11 @@ SPEC.md is silent on these. Each says what the program does until the owner deci
   with the lowest chance of a long wait.
 - **May an extra booking go in the last few minutes?** Only if a visit of its average length fits
   before the session ends. Otherwise the last time on the grid would nearly always be the best.
+- **May an extra booking go ahead of a slot that's already at its time?** No, it's only tried after
+  them. So the report can say "no room" where seeing the extra patient first would be within the limit.
+- **Should a template that's far too big be refused?** No size is refused, since any limit would be made
+  up. Time and memory grow much faster than the number of slots. A day of 40 slots takes seconds at most,
+  but 240 two-minute slots take about 20 seconds, and 500 day-long visits use up over 20 GB of memory.
 
 ## Rules that always hold
 1. No visit starts before its appointment.
@@ -29,8 +34,7 @@ SPEC.md is silent on these. Each says what the program does until the owner deci
 ## Other rules
 - Patients who come are on time, the clinician is ready at the session's start, and no visit's length
   or no-show affects another's.
-- Patients are seen in order of appointment. An extra booking is only tried after those already at its
-  time.
+- Patients are seen in order of appointment.
 - A patient who is booked before a break is seen before it, however late that makes the break.
 - A break that's pushed past the session's end counts as overtime. The limit doesn't apply to breaks.
 - A chance that equals the limit is within it. The comparison is exact, so a slot that prints as 30.0%
