@@ -41,6 +41,10 @@ gap           11:00 review        5.6%        15.4  51.4       5.6
 It exits with 1 for a mistake in the template, 2 for a wrong option or a file that can't be read,
 and 3 if output was lost. A closed pipe ends it quietly with 141.
 
+No template is refused for its size, but **hundreds of slots can take a great deal of time and memory.**
+The report on 40 slots takes seconds at most, on 240 two-minute slots about 20 seconds, and on 500
+day-long visits it uses up over 20 GB.
+
 ## Writing a template
 A template is one clinician's session, within one day. Its lines may come in any order, and `#`
 starts a comment. [examples/morning.txt](examples/morning.txt) is a whole one.
