@@ -73,7 +73,7 @@ pub spec fn fits_on_average(visit: VisitType, minutes: Int) -> Bool {
 
 // A visit of average length has to fit before the session ends. Otherwise the best place would
 // nearly always be the last few minutes, where there's nobody left to delay.
-fn can_book(current: Forecast, visit: VisitType, time: TimeOfDay) -> Bool {
+pub fn can_book(current: Forecast, visit: VisitType, time: TimeOfDay) -> Bool {
   claim if result { fits_on_average(visit, current.session.end - time) }
   claim if result {
     every turn in current.turns { not turn.entry.blocks(time) }

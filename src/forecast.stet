@@ -115,6 +115,13 @@ pub fn Forecast.push(edit self, entry: Entry) {
   @turns.push(Frozen.of(Turn { entry, wait, duration, backlog }))
 }
 
+// Returns whether a slot that's pushed next, at this time, would be within the limit. This is much
+// quicker than pushing it.
+pub fn Forecast.has_room_at(self, time: TimeOfDay, limit: Limit) -> Bool {
+  last = @turns.last() else return true
+  last.backlog.chance_above(last.minutes_until(time) + limit.long_wait).compare(limit.chance) <= 0
+}
+
 // Returns the chance of a long wait for a patient who comes.
 pub fn Turn.long_wait_chance(self, limit: Limit) -> Fraction {
   claim result.numerator.value() == @long_waits(limit.long_wait)

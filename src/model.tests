@@ -177,14 +177,19 @@ pub fn Odds.worst_chance(self) -> Int {
   @turns.filter(turn => turn.is_slot).map(turn => turn.long_wait).max() else 0
 }
 
-// Returns the time of the best extra booking of this type, by playing out every one.
-pub fn Clinic.best_extra_time(self, type_number: Int) -> Int? {
+pub fn Clinic.may_try_extra(self, time: Int, type_number: Int) -> Bool {
   visit = @types[type_number]
   average_in_quarters = visit.first * visit.first_chance + visit.second * (4 - visit.first_chance)
+  time % @grid == 0
+    and not @bookings().any(booking => booking.is_break_at(time))
+    and time * 4 + average_in_quarters <= session_end * 4
+}
+
+// Returns the time of the best extra booking of this type, by playing out every one.
+pub fn Clinic.best_extra_time(self, type_number: Int) -> Int? {
   var allowed = List<(Int, Int)>()
   for time in 0..session_end {
-    if time % @grid != 0 or @bookings().any(booking => booking.is_break_at(time)) { continue }
-    if time * 4 + average_in_quarters > session_end * 4 { continue }
+    if not @may_try_extra(time, type_number) { continue }
     odds = @play_with_extra(time, type_number)
     if odds.turns.all(turn => @accepts(turn)) {
       allowed.push((odds.total_wait + odds.overtime, time))

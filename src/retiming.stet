@@ -1,0 +1,76 @@
+// Finds new times for a template's slots, so that none is over the limit.
+//
+// The search rests on two facts, which hold however the day goes:
+// - Booking a slot later never lengthens its own wait.
+// - Booking a slot earlier never lengthens the wait of a later one. That's so even if it passes a
+//   break, since the same work is done and none of it is held back any longer.
+// So if some slots have a good timing at all, booking each in turn as early as it can go is one.
+import ./advice { can_book }
+import ./forecast { Forecast, Turn }
+import ./template { Entry, Length, Limit, Template, TimeOfDay }
+
+// A re-timed sheet, which is built up in order of time. Entries are known by their positions in
+// `was`.
+pub type Retiming {
+  pub readonly was: Forecast,
+  pub readonly now: Forecast,
+  grid: Length,
+  limit: Limit,
+  origins: List<Size> = [],  // for each turn of `now`, the entry that it is
+  next_break: Size = 0,      // the breaks before this position are in `now`
+}
+
+// Keeps each slot that can be kept along with those kept before it, as early as it can go.
+pub fn Retiming.of(template: Template) -> Retiming {
+  was = Forecast.of(template)
+  var sheet = Retiming { was, now: was.first(0), grid: template.grid, limit: template.limit }
+  for slot, turn in was.turns {
+    if turn.entry.is_slot() and sheet.with_slot(slot) is some(longer) { sheet = longer }
+  }
+
+  sheet.take_breaks_before(was.session.end)
+  sheet
+}
+
+// Returns how this entry goes on the re-timed sheet, or none if it's left out.
+pub fn Retiming.turn_now(self, at: Size) -> Frozen<Turn>? { @now.turns[try @origins.find(at)] }
+
+// Returns the sheet with this slot booked next, at the first time that it may have and at which
+// it's within the limit. Returns none if there's no such time.
+fn Retiming.with_slot(self, slot: Size) -> Retiming? {
+  var sheet = copy self
+  for time in @last_time()..@was.session.end {
+    if not @may_have(slot, time) { continue }
+    sheet.take_breaks_before(time)
+    if sheet.now.has_room_at(time, @limit) {
+      sheet.book(slot, time)
+      return sheet
+    }
+  }
+
+  none
+}
+
+// A slot may keep its own time, or go wherever an extra booking of its type could be tried.
+fn Retiming.may_have(self, slot: Size, time: TimeOfDay) -> Bool {
+  entry = @was.turns[slot].entry
+  time == entry.time
+    or ((time - @was.session.start) % @grid == 0
+      and entry.activity is :visit(visit)
+      and can_book(@was, visit, time))
+}
+
+fn Retiming.last_time(self) -> TimeOfDay { @now.turns.last()?.entry.time else @was.session.start }
+
+fn Retiming.take_breaks_before(edit self, time: TimeOfDay) {
+  while @next_break < @was.turns.size and @was.turns[@next_break].entry.time < time {
+    entry = @was.turns[@next_break].entry
+    if not entry.is_slot() { @book(@next_break, entry.time) }
+    @next_break += 1
+  }
+}
+
+fn Retiming.book(edit self, at: Size, time: TimeOfDay) {
+  @now.push(Entry { ..@was.turns[at].entry, time })
+  @origins.push(at)
+}
