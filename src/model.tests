@@ -7,11 +7,11 @@ pub const session_end = 16
 pub const one = 1 << 40
 
 type Opening = Int where 0 <= it <= 24 * 60 - session_end
-type Time = Int where 0 <= it < session_end
+pub type Time = Int where 0 <= it < session_end
 type Minutes = Int where 1 <= it <= 7
 type Quarters = Int where 0 <= it <= 4
 type LongWait = Int where 0 <= it <= 6
-type TypeNumber = Int where 0 <= it <= 1
+pub type TypeNumber = Int where 0 <= it <= 1
 type Slots = List<(Time, TypeNumber)> where it.size <= 5
 type Breaks = List<(Time, Minutes)> where it.size <= 3
 

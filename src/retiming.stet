@@ -20,14 +20,11 @@ pub type Retiming {
   next_break: Size = 0,      // the breaks before this position are in `now`
 }
 
-// Keeps each slot that can be kept along with those kept before it, as early as it can go.
 pub fn Retiming.of(template: Template) -> Retiming {
   was = Forecast.of(template)
   var sheet = Retiming { was, now: was.first(0), grid: template.grid, limit: template.limit }
-  for slot, turn in was.turns {
-    if turn.entry.is_slot() and sheet.with_slot(slot) is some(longer) { sheet = longer }
-  }
-
+  kept = sheet.slots_that_stay()
+  for index, slot in kept { sheet = sheet.with_least_move(slot, kept[index + 1..]) }
   sheet.take_breaks_before(was.session.end)
   sheet
 }
@@ -35,11 +32,61 @@ pub fn Retiming.of(template: Template) -> Retiming {
 // Returns how this entry goes on the re-timed sheet, or none if it's left out.
 pub fn Retiming.turn_now(self, at: Size) -> Frozen<Turn>? { @now.turns[try @origins.find(at)] }
 
+// Returns each slot that can be kept along with those that are kept before it.
+fn Retiming.slots_that_stay(self) -> List<Size> {
+  var sheet = copy self, kept = List<Size>()
+  for slot, turn in @was.turns {
+    if turn.entry.is_slot() and sheet.with_slot(slot) is some(longer) {
+      sheet = longer
+      kept.push(slot)
+    }
+  }
+
+  kept
+}
+
+// Returns the sheet with this slot booked next, as near to its own time as leaves room for the
+// `later` ones. Its good times run from the earliest without a hole, so there's never a tie.
+fn Retiming.with_least_move(self, slot: Size, later: [Size]) -> Retiming {
+  own_time = @was.turns[slot].entry.time
+  earliest = @with_slot(slot) else panic("the slots that stay have a good timing")
+  if earliest.last_time() >= own_time { return earliest }
+  if @with_slot(slot, not_before: own_time) is some(unmoved) and unmoved.has_room_for(later) {
+    return unmoved
+  }
+
+  var times = List<TimeOfDay>()
+  for time in earliest.last_time() + 1..own_time {
+    if @may_have(slot, time) { times.push(time) }
+  }
+
+  // The times before `low` leave room, and those from `high` on don't. Each try works out the rest
+  // of the day, and the answer is usually one of the first, so the tries double from there.
+  var best = earliest, low = 0, high = times.size
+  while low < high {
+    probe = min(2 * low, (low + high) / 2)
+    if @with_slot(slot, not_before: times[probe]) is some(sheet) and sheet.has_room_for(later) {
+      best = sheet
+      low = probe + 1
+    } else {
+      high = probe
+    }
+  }
+
+  best
+}
+
+fn Retiming.has_room_for(self, slots: [Size]) -> Bool {
+  var sheet = copy self
+  for slot in slots { sheet = sheet.with_slot(slot) else return false }
+  true
+}
+
 // Returns the sheet with this slot booked next, at the first time that it may have and at which
 // it's within the limit. Returns none if there's no such time.
-fn Retiming.with_slot(self, slot: Size) -> Retiming? {
+fn Retiming.with_slot(self, slot: Size, not_before: TimeOfDay = 0) -> Retiming? {
   var sheet = copy self
-  for time in @last_time()..@was.session.end {
+  for time in max(not_before, @last_time())..@was.session.end {
     if not @may_have(slot, time) { continue }
     sheet.take_breaks_before(time)
     if sheet.now.has_room_at(time, @limit) {

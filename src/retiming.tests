@@ -1,5 +1,6 @@
 import ./model { Clinic }
-import ./model_retiming
+import ./model_retiming { BusyClinic }
+import ./template { clock_text }
 import ./template_file
 
 // Returns each slot's new time, or none if it's left out.
@@ -33,7 +34,42 @@ test "looking for room for a slot that's left out doesn't use up the time before
     == [true, false, true]
 }
 
-test "the slots that stay are the model's" (clinic: Clinic) {
-  kept = model_retiming.kept_slots(clinic)
-  for at, time in new_times(clinic.text()) { expect (time is not none) == kept.has(at) }
+fn timed(lines: Str) -> Text {
+  new_times(strict + lines).map(time => time.map(each => clock_text(each)) else "out").join(" ")
+}
+
+test "a slot moves no later than it has to" {
+  expect timed("slot 8:00 a\nslot 8:05 a\nslot 8:30 a") == "08:00 08:10 08:30"
+}
+
+test "a slot moves earlier only to make room for later ones" {
+  expect timed("slot 8:30 a\nslot 8:35 a\nslot 8:40 a") == "08:30 08:40 08:50"
+  expect timed("slot 8:45 a\nslot 8:45 a\nslot 8:45 a") == "08:30 08:40 08:50"
+  expect timed("grid 1\nslot 8:59 a\nslot 8:59 a") == "08:49 08:59"
+}
+
+test "a slot may keep a time that's off the grid or too late for its average length" {
+  expect timed("slot 8:03 a\nslot 8:04 a\nslot 8:59 long") == "08:03 08:15 08:59"
+}
+
+test "a slot may pass to either side of a break" {
+  expect timed("slot 8:10 a\nslot 8:15 a\nbreak 8:20-8:30") == "08:10 08:30"
+  expect timed("break 8:20-8:50\nslot 8:50 a\nslot 8:50 a") == "08:10 08:50"
+}
+
+test "a template with no slots has nothing to re-time" {
+  expect timed(each("", "break 8:00-9:00")) == ""
+}
+
+fn expect_times_of_model(clinic: Clinic) {
+  expect new_times(clinic.text())
+    == model_retiming.retimed(clinic).map(slot => slot.map(now => clinic.opening + now.time))
+}
+
+test "the slots that stay, and their times, are the model's" (clinic: Clinic) {
+  expect_times_of_model(clinic)
+}
+
+test "a busy clinic is re-timed as in the model" (busy: BusyClinic) {
+  expect_times_of_model(busy.whole())
 }
