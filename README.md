@@ -2,7 +2,7 @@
 
 A command that computes the exact waiting chances for every slot in a clinic's appointment template,
 allowing for no-shows and uneven visit lengths. It also finds the best place for one extra booking or
-one gap.
+one gap, and can re-time a sheet so that no slot is over the limit.
 
     stet build
     tmp/main examples/morning.txt
@@ -36,6 +36,7 @@ gap           11:00 review        5.6%        15.4  51.4       5.6
 
 - `--exact` prints fractions in place of rounded numbers.
 - `--waits` lists every possible wait in each slot with its chance, in place of the report.
+- `--retime` finds new times that keep every slot within the limit, in place of the report.
 - With no file, the template is read from standard input.
 
 It exits with 1 for a mistake in the template, 2 for a wrong option or a file that can't be read,
@@ -58,7 +59,7 @@ starts a comment. [examples/morning.txt](examples/morning.txt) is a whole one.
 | `visit phone 5 10` | Lengths without chances are equally likely. Without `no-show`, everyone comes. |
 | `slot 08:30 review` | An appointment. Two at the same time are a double booking, and are seen in the order of their lines. |
 | `break 10:15-10:30` | A break. If the clinician is behind, it starts late and is still taken in full. |
-| `grid 10` | An extra booking is tried every this many minutes from the session's start. The default is 5. |
+| `grid 10` | An extra booking or a slot's new time is tried every this many minutes from the session's start. The default is 5. |
 
 A chance is a percentage, such as `12.5%`, or a fraction, such as `1/3`.
 
@@ -85,6 +86,50 @@ is the highest chance of a long wait, and Total wait is the expected waiting of 
 Where slots share a time, a suggestion and `--waits` say which one they mean. A gap at
 `08:00 review (2 of 3)` is the second of the three slots at 08:00. An extra booking at `08:00 (2 of 2)`
 is seen after the slot that's already there, so write its line below that one's.
+
+## Re-timing a sheet
+`--retime` works out new times for the slots, so that none is over the limit. This hour is overbooked:
+
+```
+session 09:00-10:00
+long-wait 10
+limit 0%
+visit long 30
+visit short 10
+slot 9:00 long
+slot 9:10 long
+slot 9:20 long # overbooked
+slot 9:45 short
+```
+
+    tmp/main --retime sheet.txt
+
+```
+Session 09:00-10:00. A long wait is more than 10 minutes. The limit is a chance of 0.0%.
+
+Was    Visit  Now       Moved  Long wait was  Long wait now
+09:00  long   09:00                     0.0%           0.0%
+09:10  long   09:20       +10         100.0%           0.0%
+09:20  long   left out                100.0%
+09:45  short  09:50        +5         100.0%           0.0%
+
+Slots moved: 2. Left out: 1.
+
+Sheet  Slots  Worst slot  Total wait  Idle  Overtime
+was        4      100.0%       105.0   0.0      40.0
+now        3        0.0%        20.0   0.0      10.0
+```
+
+[examples/family_doctor.txt](examples/family_doctor.txt) is a whole morning with ten slots over.
+
+- **Only slots move,** earlier or later. They keep their visit types and the order in which they're seen.
+  They may come to share a time, or pass to the other side of a break.
+- **A slot may always keep its own time.** Otherwise it may go where an extra booking of its type could
+  be tried: on the grid, outside every break, and early enough for its average length to fit.
+- **Earlier slots have the first right to stay.** A slot is left out only if there's no way to time it,
+  and those kept before it, within the limit. The command still exits with 0.
+- **The first slot moves as few minutes as it can,** then the second, and so on, while leaving room for
+  all that stay. So a sheet that's already within the limit comes back unchanged.
 
 ## What's proved, and what's tested
 The proofs run from the template once it's been read to the forecast that the report is written from.

@@ -11,6 +11,7 @@ data Options {
   file: cli.File?,  // the template, which is otherwise read from standard input
   exact: Bool,      // print fractions in place of rounded numbers
   waits: Bool,      // list every possible wait in each slot, in place of the report
+  retime: Bool,     // find new times that keep every slot within the limit, in place of the report
 }
 
 Options is cli.Cli { file as "FILE" }
@@ -21,6 +22,11 @@ const lost_output_code: u8 = 3
 
 fn main() -> u8 {
   options = cli.read<Options>("waiting-odds") catch e { return cli.report(e) }
+  if options.outputs().size > 1 {
+    given = system.unquoted_line(options.outputs().join(" and "))
+    return cli.report(cli.invalid("waiting-odds", "{given} can't be used together"))
+  }
+
   input = io.reader_or_stdin(options.file?.path()).read_all() catch e {
     return report_error(unreadable_input_code, "{e}")
   }
@@ -34,6 +40,8 @@ fn main() -> u8 {
   notation: Notation = if options.exact { :exact } else { :rounded }
   output = if options.waits {
     report.write_waits(template, notation)
+  } else if options.retime {
+    report.write_retimed(template, notation)
   } else {
     report.write(template, notation)
   }
@@ -43,6 +51,14 @@ fn main() -> u8 {
   }
 
   0
+}
+
+// Names the options that were given, of those that print something in place of the report.
+fn Options.outputs(self) -> List<Text> {
+  var names = List<Text>()
+  if @waits { names.push("--waits") }
+  if @retime { names.push("--retime") }
+  names
 }
 
 fn explain(invalid: InvalidTemplate) -> Text {

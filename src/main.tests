@@ -4,6 +4,8 @@ import server/scenarios { CommandResult, run_command, start_command, write_file 
 
 const morning: [u8] = embed "../examples/morning.txt"
 const morning_report: [u8] = embed "../examples/morning.out"
+const family_doctor: [u8] = embed "../examples/family_doctor.txt"
+const family_doctor_retimed: [u8] = embed "../examples/family_doctor.out"
 
 fn with_tool(scene: fn()) {
   scenarios.run(main, autostart: false, () => {
@@ -38,20 +40,127 @@ test "--waits lists each slot's waits, and not a break's" with scenarios {
   with_tool(() => expect run_command("--waits --exact", input: input) == CommandResult { stdout })
 }
 
-test "a mistake in the template exits with 1" with scenarios {
+fn expect_output(arguments: Str, sheet: Str, stdout: Str) {
   with_tool(() => {
-    expect run_command("", input: "\nlimit 25") == CommandResult {
+    write_file("sheet.txt", sheet)
+    expect run_command("{arguments} sheet.txt") == CommandResult { stdout }
+    expect run_command(arguments, input: sheet) == CommandResult { stdout }
+  })
+}
+
+fn strict_morning() -> Text {
+  morning.utf8_lossy()
+    .replace("30% chance", "10% chance")
+    .replace("limit 30%", "limit 10%")
+    .replace("10:30 new", "10:30 new     # first after coffee")
+}
+
+const overbooked = "session 09:00-10:00\nlong-wait 10\nlimit 0%\nvisit long 30\nvisit short 10\n"
+  + "slot 9:00 long\nslot 9:10 long\nslot 9:20 long # overbooked\nslot 9:45 short\n"
+
+test "--retime moves slots earlier to make room for later ones" with scenarios {
+  stdout = """
+    Session 08:30-12:00. A long wait is more than 15 minutes. The limit is a chance of 10.0%.
+
+    Was    Visit   Now    Moved  Long wait was  Long wait now
+    08:30  review  08:30                  0.0%           0.0%
+    08:50  review  08:50                  0.0%           0.0%
+    09:10  new     09:05     -5           0.0%           0.0%
+    09:45  review  09:35    -10           1.3%           8.1%
+    10:05  phone   10:00     -5           1.3%           2.3%
+    10:30  new     10:10    -20           0.8%           1.8%
+    11:00  review  10:55     -5           5.9%           5.3%
+    11:15  review  11:10     -5           9.4%           9.9%
+    11:30  review  11:30                 15.2%           8.4%
+    11:45  review  11:45                 18.8%           9.1%
+
+    Slots moved: 6. Left out: 0.
+
+    Sheet  Slots  Worst slot  Total wait  Idle  Overtime
+    was       10       18.8%        33.3  40.6       9.2
+    now       10        9.9%        33.2  38.7       7.2
+
+    """
+  expect_output("--retime", strict_morning(), stdout)
+}
+
+test "--retime says which slots are left out, and still exits with 0" with scenarios {
+  stdout = """
+    Session 09:00-10:00. A long wait is more than 10 minutes. The limit is a chance of 0.0%.
+
+    Was    Visit  Now       Moved  Long wait was  Long wait now
+    09:00  long   09:00                     0.0%           0.0%
+    09:10  long   09:20       +10         100.0%           0.0%
+    09:20  long   left out                100.0%
+    09:45  short  09:50        +5         100.0%           0.0%
+
+    Slots moved: 2. Left out: 1.
+
+    Sheet  Slots  Worst slot  Total wait  Idle  Overtime
+    was        4      100.0%       105.0   0.0      40.0
+    now        3        0.0%        20.0   0.0      10.0
+
+    """
+  expect_output("--retime", overbooked, stdout)
+}
+
+test "--retime --exact leaves a sheet that's within the limit as it is" with scenarios {
+  sheet = """
+    session 09:00-09:30
+    long-wait 5
+    limit 1/4
+    visit a 10 20 no-show 1/2
+    slot 09:02 a
+    slot 09:13 a
+    slot 09:28 a
+
+    """
+  stdout = """
+    Session 09:00-09:30. A long wait is more than 5 minutes. The limit is a chance of 1/4.
+
+    Was    Visit  Now    Moved  Long wait was  Long wait now
+    09:02  a      09:02                     0              0
+    09:13  a      09:13                   1/4            1/4
+    09:28  a      09:28                  1/16           1/16
+
+    Slots moved: 0. Left out: 0.
+
+    Sheet  Slots  Worst slot  Total wait  Idle  Overtime
+    was        3         1/4       69/32  63/4      33/4
+    now        3         1/4       69/32  63/4      33/4
+
+    """
+  expect_output("--retime --exact", sheet, stdout)
+}
+
+test "--retime mends the family doctor's morning" with scenarios {
+  expect_output("--retime", family_doctor.utf8_lossy(), family_doctor_retimed.utf8_lossy())
+}
+
+test "options that each replace the report are refused together, by name" with scenarios {
+  (arguments, named) = each(
+    ("--retime --waits morning.txt", "--waits and --retime"),
+    ("--waits --exact --retime missing.txt", "--waits and --retime"),
+  )
+  stderr = "waiting-odds: {named} can't be used together (see --help)\n"
+  with_tool(() => expect run_command(arguments) == CommandResult { exit_code: 2, stderr })
+}
+
+test "a mistake in the template exits with 1" with scenarios {
+  option = each("", "--retime")
+  with_tool(() => {
+    expect run_command(option, input: "\nlimit 25") == CommandResult {
       exit_code: 1,
       stderr: "waiting-odds: line 2: \"25\" isn't a chance from 0% to 100%, such as 12.5% or 1/3\n",
     }
 
-    expect run_command("", input: "") == CommandResult {
+    expect run_command(option, input: "") == CommandResult {
       exit_code: 1,
       stderr: "waiting-odds: the template needs a line like: session 08:00-12:00\n",
     }
 
     write_file("binary", [u8(255)])
-    expect run_command("binary")
+    expect run_command("binary {option}")
       == CommandResult { exit_code: 1, stderr: "waiting-odds: the template isn't UTF-8 text\n" }
   })
 }

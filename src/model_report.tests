@@ -1,6 +1,7 @@
 // The lines that the command should print for a model clinic, with one space between columns. Like
 // the model, it shares no code with the program.
 import ./model { Booking, Clinic, Odds, one, session_end }
+import ./model_retiming { retimed, slots_of, with_breaks }
 
 pub data Printer { clinic: Clinic, is_exact: Bool }
 
@@ -19,6 +20,41 @@ pub fn Printer.waits(self) -> List<Text> {
   }
 
   lines
+}
+
+pub fn Printer.retimed(self) -> List<Text> {
+  (slots, changes) = (slots_of(@clinic), retimed(@clinic))
+  kept = changes.filter_map(change => change)
+  (was, now) = (@clinic.play(@clinic.bookings()), @clinic.play(with_breaks(@clinic, kept)))
+  var chances_was = @slot_chances(was), chances_now = @slot_chances(now), moved = 0
+  var lines: List<Text> = [@heading(), "", "Was Visit Now Moved Long wait was Long wait now"]
+  for at, slot in slots {
+    var line = @place(slot)
+    if changes[at] is some(changed) {
+      line.add(" {@clinic.clock(changed.time)}")
+      if changed.time > slot.time { line.add(" +{changed.time - slot.time}") }
+      if changed.time < slot.time { line.add(" -{slot.time - changed.time}") }
+      if changed.time != slot.time { moved += 1 }
+      line.add(" {chances_was.remove(0)} {chances_now.remove(0)}")
+    } else {
+      line.add(" left out {chances_was.remove(0)}")
+    }
+
+    lines.push(line)
+  }
+
+  lines + [
+    "",
+    "Slots moved: {moved}. Left out: {slots.size - kept.size}.",
+    "",
+    "Sheet Slots Worst slot Total wait Idle Overtime",
+    "was {slots.size} {@figures(was)}",
+    "now {kept.size} {@figures(now)}",
+  ]
+}
+
+fn Printer.slot_chances(self, odds: Odds) -> List<Text> {
+  odds.turns.filter(turn => turn.is_slot).map(turn => @chance(turn.long_wait))
 }
 
 fn Printer.heading(self) -> Text {

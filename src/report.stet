@@ -4,6 +4,7 @@ import ./advice
 import ./forecast { Forecast }
 import ./fraction { Fraction }
 import ./notation { Notation }
+import ./retiming { Retiming }
 import ./template { Entry, Limit, Template, clock_text }
 
 pub fn write(template: Template, notation: Notation) -> Text {
@@ -31,6 +32,18 @@ pub fn write_waits(template: Template, notation: Notation) -> Text {
   }
 
   unicode.format_table(rows, [:left, :left, :right, :right])
+}
+
+// Sets each slot's new time beside its old one, and compares the two sheets.
+pub fn write_retimed(template: Template, notation: Notation) -> Text {
+  retiming = Retiming.of(template)
+  sections = [
+    heading(template, notation),
+    moves(retiming, template.limit, notation),
+    comparison(retiming, template.limit, notation),
+  ]
+
+  sections.join("\n")
 }
 
 fn heading(template: Template, notation: Notation) -> Text {
@@ -112,16 +125,55 @@ fn advice_table(forecast: Forecast, template: Template, notation: Notation) -> T
   unicode.format_table(rows, [:left, :left, :right, :right, :right, :right])
 }
 
+// A table of what becomes of each slot, and then a count of the changes.
+fn moves(retiming: Retiming, limit: Limit, notation: Notation) -> Text {
+  var rows: List<List<Text>> = [["Was", "Visit", "Now", "Moved", "Long wait was", "Long wait now"]]
+  var moved = 0, left_out = 0
+  for at, was in retiming.was.turns {
+    if not was.entry.is_slot() { continue }
+    slot: List<Text> = [clock_text(was.entry.time), label(was.entry)]
+    chance_was = notation.chance(was.long_wait_chance(limit))
+    if retiming.turn_now(at) is some(now) {
+      minutes = now.entry.time - was.entry.time
+      chance_now = notation.chance(now.long_wait_chance(limit))
+      rows.push(slot + [clock_text(now.entry.time), move_text(minutes), chance_was, chance_now])
+      if minutes != 0 { moved += 1 }
+    } else {
+      rows.push(slot + ["left out", "", chance_was])
+      left_out += 1
+    }
+  }
+
+  unicode.format_table(rows, [:left, :left, :left, :right, :right, :right])
+    + "\nSlots moved: {moved}. Left out: {left_out}.\n"
+}
+
+fn move_text(minutes: Int) -> Text {
+  if minutes == 0 { "" } else if minutes > 0 { "+{minutes}" } else { "{minutes}" }
+}
+
+fn comparison(retiming: Retiming, limit: Limit, notation: Notation) -> Text {
+  rows: List<List<Text>> = [
+    ["Sheet", "Slots", "Worst slot", "Total wait", "Idle", "Overtime"],
+    summary_row("was", "{slot_count(retiming.was)}", retiming.was, limit, notation),
+    summary_row("now", "{slot_count(retiming.now)}", retiming.now, limit, notation),
+  ]
+
+  unicode.format_table(rows, [:left, :right, :right, :right, :right, :right])
+}
+
+fn slot_count(forecast: Forecast) -> Size { forecast.turns.count(turn => turn.entry.is_slot()) }
+
 fn summary_row(
-  change: Str,
-  place: Str,
+  name: Str,
+  detail: Str,
   forecast: Forecast,
   limit: Limit,
   notation: Notation,
 ) -> List<Text> {
   [
-    change,
-    place,
+    name,
+    detail,
     notation.chance(forecast.worst_chance(limit)),
     notation.minutes(forecast.total_wait()),
     notation.minutes(forecast.idle()),

@@ -1,6 +1,7 @@
 import ./desk
 import ./model
 import ./model_report { Printer }
+import ./model_retiming { BusyClinic }
 import ./template_file
 
 fn report_of(lines: Str, notation: Notation = :rounded) -> Text {
@@ -24,6 +25,8 @@ test "the table has a row for each slot and break, and for an unbooked start" {
 
 test "a visit type's name can't control the terminal" {
   expect not report_of("visit \u{1b}[2J 10\nslot 8:00 \u{1b}[2J").contains("\u{1b}")
+  text = "session 8:00-9:00\nlong-wait 0\nlimit 0%\nvisit \u{1b}[2J 10\nslot 8:00 \u{1b}[2J"
+  expect not write_retimed(template_file.parse(text), :rounded).contains("\u{1b}")
 }
 
 test "each visit type gets a place for an extra booking, or is told that there's none" {
@@ -114,4 +117,15 @@ test "every word and figure of the report matches the model's" (printer: Printer
   notation: Notation = if printer.is_exact { :exact } else { :rounded }
   expect without_padding(write(template, notation)) == printer.report()
   expect without_padding(write_waits(template, notation)) == printer.waits()
+}
+
+test "every word and figure of a re-timed sheet matches the model's" (
+  busy: BusyClinic,
+  is_busy: Bool,
+  is_exact: Bool,
+) {
+  printer = Printer { clinic: if is_busy { busy.whole() } else { busy.clinic }, is_exact }
+  template = template_file.parse(printer.clinic.text())
+  notation: Notation = if is_exact { :exact } else { :rounded }
+  expect without_padding(write_retimed(template, notation)) == printer.retimed()
 }
