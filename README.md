@@ -37,10 +37,12 @@ gap           11:00 review        5.6%        15.4  51.4       5.6
 - `--exact` prints fractions in place of rounded numbers.
 - `--waits` lists every possible wait in each slot with its chance, in place of the report.
 - `--retime` finds new times that keep every slot within the limit, in place of the report.
+- `--rewrite` prints the template with those new times, in place of the report.
 - With no file, the template is read from standard input.
 
 It exits with 1 for a mistake in the template, 2 for a wrong option or a file that can't be read,
-and 3 if output was lost. A closed pipe ends it quietly with 141.
+and 3 if output was lost. A closed pipe ends it quietly with 141. Giving more than one of `--waits`,
+`--retime` and `--rewrite` counts as a wrong option.
 
 No template is refused for its size, but **hundreds of slots can take a great deal of time and memory.**
 The report on 40 slots takes seconds at most, on 240 two-minute slots about 20 seconds, and on 500
@@ -130,6 +132,23 @@ now        3        0.0%        20.0   0.0      10.0
   and those kept before it, within the limit. The command still exits with 0.
 - **The first slot moves as few minutes as it can,** then the second, and so on, while leaving room for
   all that stay. So a sheet that's already within the limit comes back unchanged.
+
+`--rewrite` prints your own template with those times, ready to save. Save it under a new name, since
+the shell would empty the old file before it's read.
+
+    tmp/main --rewrite sheet.txt > retimed.txt
+
+The hour's slots become:
+
+```
+slot 9:00 long
+slot 09:20 long
+# left out: slot 9:20 long # overbooked
+slot 09:50 short
+```
+
+Slots that now share a time trade lines among themselves, comments included, where that's needed to keep
+their order. All else stays exactly as written, and `--exact` makes no difference.
 
 ## What's proved, and what's tested
 The proofs run from the template once it's been read to the forecast that the report is written from.

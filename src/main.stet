@@ -4,6 +4,8 @@ import io
 import system
 import ./notation { Notation }
 import ./report
+import ./retiming { Retiming }
+import ./rewrite
 import ./template_file { InvalidTemplate }
 
 // Prints the exact waiting odds for each slot of a clinic's appointment template.
@@ -12,6 +14,7 @@ data Options {
   exact: Bool,      // print fractions in place of rounded numbers
   waits: Bool,      // list every possible wait in each slot, in place of the report
   retime: Bool,     // find new times that keep every slot within the limit, in place of the report
+  rewrite: Bool,    // print the template with those new times, in place of the report
 }
 
 Options is cli.Cli { file as "FILE" }
@@ -33,17 +36,8 @@ fn main() -> u8 {
 
   text =
     input.utf8() else return report_error(invalid_template_code, "the template isn't UTF-8 text")
-  template = template_file.parse(text) catch e {
+  output = write_output(text, options) catch e {
     return report_error(invalid_template_code, explain(e))
-  }
-
-  notation: Notation = if options.exact { :exact } else { :rounded }
-  output = if options.waits {
-    report.write_waits(template, notation)
-  } else if options.retime {
-    report.write_retimed(template, notation)
-  } else {
-    report.write(template, notation)
   }
 
   io.with_stdout(add => add(output)) catch e {
@@ -53,11 +47,26 @@ fn main() -> u8 {
   0
 }
 
+fn write_output(text: Str, options: Options) -> Text {
+  template = template_file.parse(text)
+  notation: Notation = if options.exact { :exact } else { :rounded }
+  if options.waits {
+    report.write_waits(template, notation)
+  } else if options.retime {
+    report.write_retimed(template, notation)
+  } else if options.rewrite {
+    rewrite.write(text, Retiming.of(template))
+  } else {
+    report.write(template, notation)
+  }
+}
+
 // Names the options that were given, of those that print something in place of the report.
 fn Options.outputs(self) -> List<Text> {
   var names = List<Text>()
   if @waits { names.push("--waits") }
   if @retime { names.push("--retime") }
+  if @rewrite { names.push("--rewrite") }
   names
 }
 

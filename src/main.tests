@@ -137,17 +137,75 @@ test "--retime mends the family doctor's morning" with scenarios {
   expect_output("--retime", family_doctor.utf8_lossy(), family_doctor_retimed.utf8_lossy())
 }
 
+test "--rewrite changes only the times, with or without --exact" with scenarios {
+  stdout = """
+    # A morning clinic whose late slots run behind.
+    session 08:30-12:00
+
+    # No slot should have more than a 10% chance of a wait of more than 15 minutes.
+    long-wait 15
+    limit 10%
+
+    visit new     20=20% 30=50% 45=30%  no-show 15%
+    visit review  10=30% 15=45% 25=25%  no-show 10%
+    visit phone   5 10
+
+    slot  08:30 review
+    slot  08:50 review
+    slot  09:05 new
+    slot  09:35 review
+    slot  10:00 phone
+    break 10:15-10:30
+    slot  10:10 new     # first after coffee
+    slot  10:55 review
+    slot  11:10 review
+    slot  11:30 review
+    slot  11:45 review
+
+    """
+  expect_output(each("--rewrite", "--rewrite --exact"), strict_morning(), stdout)
+}
+
+test "--rewrite comments out a slot that's left out, and keeps the line endings" with scenarios {
+  stdout = """
+    session 09:00-10:00
+    long-wait 10
+    limit 0%
+    visit long 30
+    visit short 10
+    slot 9:00 long
+    slot 09:20 long
+    # left out: slot 9:20 long # overbooked
+    slot 09:50 short
+
+    """
+  expect_output("--rewrite", overbooked.replace("\n", "\r\n"), stdout.replace("\n", "\r\n"))
+}
+
+test "--rewrite trades the lines of slots that now share a time" with scenarios {
+  settings =
+    "session 09:00-09:40\nlong-wait 10\nlimit 0%\ngrid 20\nvisit review 20\nvisit phone 5\n"
+  expect_output(
+    "--rewrite",
+    "{settings}slot 09:20 review # first\nslot 09:20 review # second\n# Calls\nslot 09:00 phone\n",
+    "{settings}slot 09:00 phone\nslot 09:20 review # second\n# Calls\nslot 09:00 review # first\n",
+  )
+}
+
 test "options that each replace the report are refused together, by name" with scenarios {
   (arguments, named) = each(
     ("--retime --waits morning.txt", "--waits and --retime"),
     ("--waits --exact --retime missing.txt", "--waits and --retime"),
+    ("--rewrite --waits", "--waits and --rewrite"),
+    ("--rewrite --retime", "--retime and --rewrite"),
+    ("--rewrite --retime --waits", "--waits and --retime and --rewrite"),
   )
   stderr = "waiting-odds: {named} can't be used together (see --help)\n"
   with_tool(() => expect run_command(arguments) == CommandResult { exit_code: 2, stderr })
 }
 
 test "a mistake in the template exits with 1" with scenarios {
-  option = each("", "--retime")
+  option = each("", "--retime", "--rewrite")
   with_tool(() => {
     expect run_command(option, input: "\nlimit 25") == CommandResult {
       exit_code: 1,

@@ -129,17 +129,17 @@ fn advice_table(forecast: Forecast, template: Template, notation: Notation) -> T
 fn moves(retiming: Retiming, limit: Limit, notation: Notation) -> Text {
   var rows: List<List<Text>> = [["Was", "Visit", "Now", "Moved", "Long wait was", "Long wait now"]]
   var moved = 0, left_out = 0
-  for at, was in retiming.was.turns {
-    if not was.entry.is_slot() { continue }
-    slot: List<Text> = [clock_text(was.entry.time), label(was.entry)]
+  for slot in retiming.slots() {
+    was = slot.was
+    cells: List<Text> = [clock_text(was.entry.time), label(was.entry)]
     chance_was = notation.chance(was.long_wait_chance(limit))
-    if retiming.turn_now(at) is some(now) {
+    if slot.now is some(now) {
       minutes = now.entry.time - was.entry.time
       chance_now = notation.chance(now.long_wait_chance(limit))
-      rows.push(slot + [clock_text(now.entry.time), move_text(minutes), chance_was, chance_now])
+      rows.push(cells + [clock_text(now.entry.time), move_text(minutes), chance_was, chance_now])
       if minutes != 0 { moved += 1 }
     } else {
-      rows.push(slot + ["left out", "", chance_was])
+      rows.push(cells + ["left out", "", chance_was])
       left_out += 1
     }
   }

@@ -29,8 +29,19 @@ pub fn Retiming.of(template: Template) -> Retiming {
   sheet
 }
 
-// Returns how this entry goes on the re-timed sheet, or none if it's left out.
-pub fn Retiming.turn_now(self, at: Size) -> Frozen<Turn>? { @now.turns[try @origins.find(at)] }
+// How a slot goes on the old sheet, and on the new one unless it's left out.
+pub data SlotChange { was: Frozen<Turn>, now: Frozen<Turn>? }
+
+// Lists all of the template's slots, in their order.
+pub fn Retiming.slots(self) -> List<SlotChange> {
+  var slots = List<SlotChange>()
+  for at, was in @was.turns {
+    if not was.entry.is_slot() { continue }
+    slots.push(SlotChange { was, now: @origins.find(at).map(place => @now.turns[place]) })
+  }
+
+  slots
+}
 
 // Returns each slot that can be kept along with those that are kept before it.
 fn Retiming.slots_that_stay(self) -> List<Size> {

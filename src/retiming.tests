@@ -5,15 +5,9 @@ import ./template_file
 
 // Returns each slot's new time, or none if it's left out.
 fn new_times(text: Str) -> List<Int?> {
-  retiming = Retiming.of(template_file.parse(text))
-  var times = List<Int?>()
-  for at, turn in retiming.was.turns {
-    if turn.entry.is_slot() {
-      times.push(retiming.turn_now(at).map(now => Int(now.entry.time)))
-    }
-  }
-
-  times
+  Retiming.of(template_file.parse(text))
+    .slots()
+    .map(slot => slot.now.map(now => Int(now.entry.time)))
 }
 
 const strict = "session 8:00-9:00\nlong-wait 0\nlimit 0%\nvisit a 10\nvisit long 40\n"

@@ -22,9 +22,19 @@ pub fn parse(text: Str) -> Template {
   Template { ..template, entries: read_entries(lines, template) }
 }
 
+// Returns the position of each slot's line in `split_lines`, in the order that the slots are seen.
+pub fn slot_lines(text: Str) -> List<Size> {
+  var slots = List<(TimeOfDay, Size)>()
+  for line in parse_lines(text) {
+    if line.statement is :slot(time, _) { slots.push((time, line.number - 1)) }
+  }
+
+  slots.sorted().map(slot => slot.1)
+}
+
 fn parse_lines(text: Str) -> List<Line> {
   var lines = List<Line>()
-  for index, line in split_lines(text.trim_prefix("\u{FEFF}")) {
+  for index, line in split_lines(text) {
     parsed = statement.parse(line) catch mistake {
       fail InvalidTemplate { line_number: index + 1, message: mistake.message }
     }
@@ -36,8 +46,8 @@ fn parse_lines(text: Str) -> List<Line> {
 }
 
 // `lines` only knows LF and CR LF, and a comment mustn't run on past any other line ending.
-fn split_lines(text: Str) -> List<Str> {
-  text.lines().flat_map(line => unicode.split_where(line, ends_line))
+pub fn split_lines(text: Str) -> List<Str> {
+  text.trim_prefix("\u{FEFF}").lines().flat_map(line => unicode.split_where(line, ends_line))
 }
 
 fn ends_line(c: Char) -> Bool {
