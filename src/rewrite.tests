@@ -1,3 +1,8 @@
+import ./desk
+import ./model { Clinic }
+import ./model_retiming { BusyClinic }
+import ./report
+
 fn rewritten(text: Str) -> Text { write(text, Retiming.of(template_file.parse(text))) }
 
 const settings = "session 8:00-8:30\nlong-wait 10\nlimit 0%\ngrid 15\nvisit a 5\nvisit long 29\n"
@@ -23,4 +28,90 @@ test "lines that are traded leave their endings behind, so the last needs none" 
   expect rewritten(
     "slot 8:20 long # 3\r\n{settings} slot 8:05 a # 2\u{2028}slot 8:00 a # 1\rslot 8:29 a"
   ) == "slot 8:00 a # 1\r\n{settings} slot 08:00 a # 2\u{2028}slot 08:00 long # 3\rslot 8:29 a"
+}
+
+const endings = ["\n", "\r\n", "\r", "\u{b}", "\u{c}", "\u{85}", "\u{2028}", "\u{2029}"]
+
+type Ending = Int where 0 <= it < 8
+data LineStyle { is_indented: Bool, has_blank_line_after: Bool, ending: Ending }
+
+// A clinic as the desk might type it. Its slots come first, in no order, and each line has its
+// number as a comment.
+data Typed { busy: BusyClinic, is_busy: Bool, styles: [LineStyle; 14], has_mark: Bool }
+
+fn Typed.clinic(self) -> Clinic {
+  if @is_busy { @busy.whole() } else { @busy.clinic }
+}
+
+fn Typed.lines(self) -> List<Text> {
+  plain = @clinic().text()
+  var lines = List<Text>()
+  for number, line in plain.lines().sorted_by(line => not line.starts_with("slot")) {
+    lines.push("{if @styles[number].is_indented { " \t" } else { "" }}{line} #{number}")
+  }
+
+  lines
+}
+
+fn Typed.text(self, lines: [Text]) -> Text {
+  var text = if @has_mark { "\u{FEFF}" } else { "" }
+  for number, line in lines {
+    style = @styles[number]
+    text.add(line + endings[style.ending].repeat(if style.has_blank_line_after { 2 } else { 1 }))
+  }
+
+  text
+}
+
+// Edits the lines by hand, as the model's times call for.
+fn Typed.edited_lines(self) -> List<Text> {
+  clinic = @clinic()
+  var lines = @lines(), seen = List<(Int, Int)>()
+  slots = model_retiming.slots_of(clinic)
+  numbers = List.filled_by(slots.size, at => at).sorted_by(at => lines[at].trim()[..10])
+  for at, change in model_retiming.retimed(clinic) {
+    edit line = lines[numbers[at]]
+    if change is some(now) {
+      line = line.replace(clinic.clock(slots[at].time), clinic.clock(now.time))
+      seen.push((now.time, numbers[at]))
+    } else {
+      line = "# left out: {line}"
+    }
+  }
+
+  // Reading goes by time and then by line, and has to meet the slots in their old order.
+  var traded = copy lines
+  for order, place in seen.sorted() { traded[place.1] = lines[seen[order].1] }
+  traded
+}
+
+test "every byte of a rewritten template is as the model's times call for" (typed: Typed) {
+  expect rewritten(typed.text(typed.lines())) == typed.text(typed.edited_lines())
+}
+
+// Returns the last `count` figures of the row that starts with this word.
+fn figures(output: Str, name: Str, count: Int) -> Text {
+  row = output.lines().first_where(line => line.starts_with(name)) else panic("there's such a row")
+  desk.split_row(row, count).1
+}
+
+test "the report on a rewritten template has the figures for now, and no slot over" (typed: Typed) {
+  text = typed.text(typed.lines())
+  retimed = report.write_retimed(template_file.parse(text), :exact)
+  saved = rewritten(text)
+  checked = report.write(template_file.parse(saved), :exact)
+  expect figures(checked, "none", 4) == figures(retimed, "now", 4)
+  expect checked.contains("No slot is over the limit.")
+
+  // Each slot has the same time, type and chance of a long wait in both, and in the same order.
+  rows_now = slot_rows(retimed).filter(row => row[2] != "left")
+  expect slot_rows(checked).map(row => [row[0], row[1], row[5]])
+    == rows_now.map(row => [row[2], row[1], row[row.size - 1]])
+  expect rewritten(saved) == saved
+}
+
+fn slot_rows(output: Str) -> List<List<Str>> {
+  output.lines()
+    .filter(line => line.get(2) == ':' and line.contains("type"))
+    .map(line => line.words().list())
 }
