@@ -118,8 +118,18 @@ pub fn Forecast.push(edit self, entry: Entry) {
 // Returns whether a slot that's pushed next, at this time, would be within the limit. This is much
 // quicker than pushing it.
 pub fn Forecast.has_room_at(self, time: TimeOfDay, limit: Limit) -> Bool {
+  claim result == @has_room(time, limit)
+
   last = @turns.last() else return true
   last.backlog.chance_above(last.minutes_until(time) + limit.long_wait).compare(limit.chance) <= 0
+}
+
+// The chance that the last turn ends more than a long wait after this time is within the limit.
+pub spec fn Forecast.has_room(self, time: Int, limit: Limit) -> Bool {
+  last = @turns.last() else return true
+  total = last.backlog.total.value()
+  (total - last.finished_by(time + limit.long_wait)) * limit.chance.denominator.value()
+    <= limit.chance.numerator.value() * total
 }
 
 // Returns the chance of a long wait for a patient who comes.

@@ -5,9 +5,9 @@
 // - Booking a slot earlier never lengthens the wait of a later one. That's so even if it passes a
 //   break, since the same work is done and none of it is held back any longer.
 // So if some slots have a good timing at all, booking each in turn as early as it can go is one.
-import ./advice { can_book }
+import ./advice { can_book, fits_on_average, is_open_time }
 import ./forecast { Forecast, Turn }
-import ./template { Entry, Length, Limit, Template, TimeOfDay }
+import ./template { Entry, Length, Limit, Template, TimeOfDay, breaks_are_clear }
 
 // A re-timed sheet, which is built up in order of time. Entries are known by their positions in
 // `was`.
@@ -19,12 +19,111 @@ pub type Retiming {
   origins: List<Size> = [],  // for each turn of `now`, the entry that it is
   next_break: Size = 0,      // the breaks before this position are in `now`
 }
+  // The template's own times are within the session.
+  claim every turn in @was.turns { @was.session.start <= turn.entry.time < @was.session.end }
 
+  // No slot is over the limit.
+  claim every turn in @now.turns { turn.keeps(@limit) }
+
+  // Each turn is one of the template's, at a time that it may have.
+  claim @now.session == @was.session and @origins.size == @now.turns.size
+  claim every place, at in @origins {
+    at < @was.turns.size
+      and @now.turns[place].entry.activity == @was.turns[at].entry.activity
+      and is_allowed(@was, @grid, at, @now.turns[place].entry.time)
+  }
+
+  // The slots are in their old order, as are the breaks, and so none of them is there twice.
+  claim every later, at in @origins {
+    every earlier in @origins[..later] {
+      if is_slot(@was, earlier) == is_slot(@was, at) { earlier < at }
+    }
+  }
+
+  // No break has been skipped.
+  claim every at in @origins { is_slot(@was, at) or at < @next_break }
+  claim every at in 0..@next_break { is_slot(@was, at) or @origins.has(at) }
+
+spec fn is_slot(sheet: Forecast, at: Int) -> Bool {
+  0 <= at < sheet.turns.size and sheet.turns[at].entry.activity is :visit(_)
+}
+
+// It's the entry's own time, or the entry is a slot and an extra booking of its type could go
+// there.
+spec fn is_allowed(was: Forecast, grid: Length, at: Int, time: Int) -> Bool {
+  0 <= at < was.turns.size
+    and (time == was.turns[at].entry.time
+      or (was.turns[at].entry.activity is :visit(visit)
+        and is_open_time(time, was, grid)
+        and fits_on_average(visit, was.session.end - time)))
+}
+
+// Both are of the same template.
+spec fn Retiming.is_like(self, other: Retiming) -> Bool {
+  identical(@was, other.was) and @grid == other.grid and identical(@limit, other.limit)
+}
+
+// Every slot that has been booked came before this position.
+spec fn Retiming.stops_before(self, slot: Int) -> Bool {
+  every at in @origins { not is_slot(@was, at) or at < slot }
+}
+
+// These are slots that are still to come, in their order.
+spec fn Retiming.is_followed_by(self, slots: [Size]) -> Bool {
+  every index, slot in slots {
+    is_slot(@was, slot)
+      and @stops_before(slot)
+      and every earlier in slots[..index] { earlier < slot }
+  }
+}
+
+// Decides which slots stay, and then moves each in turn as little as it can.
 pub fn Retiming.of(template: Template) -> Retiming {
+  claim result.was.session == template.session and result.was.covers(template.entries)
+  claim result.grid == template.grid and result.limit == template.limit
+
+  // Only slots are left out.
+  claim every at, entry in template.entries {
+    entry.activity is :visit(_) or result.origins.has(at)
+  }
+
+  // No patient is booked outside the session, during a break or at too great a risk of a long wait.
+  claim every turn in result.now.turns {
+    template.session.start <= turn.entry.time < template.session.end and turn.keeps(template.limit)
+  }
+
+  claim if breaks_are_clear(template.entries, template.session) {
+    every turn in result.now.turns {
+      turn.entry.activity is :on_break(_)
+        or every entry in template.entries { not entry.blocks(turn.entry.time) }
+    }
+  }
+
+  // A sheet that's already within the limit comes back unchanged.
+  claim if every turn in result.was.turns { turn.keeps(template.limit) } {
+    result.now == result.was and every place, at in result.origins { at == place }
+  }
+
   was = Forecast.of(template)
   var sheet = Retiming { was, now: was.first(0), grid: template.grid, limit: template.limit }
+  if was.turns.all(turn => turn.is_within(template.limit)) {
+    count = was.turns.size
+    return Retiming {
+      ..sheet,
+      now: was,
+      origins: List.filled_by(count, at => at),
+      next_break: count,
+    }
+  }
+
+  spec blank = sheet
   kept = sheet.slots_that_stay()
-  for index, slot in kept { sheet = sheet.with_least_move(slot, kept[index + 1..]) }
+  for index, slot in kept {
+    invariant sheet.is_like(blank) and sheet.is_followed_by(kept[index..])
+
+    sheet = sheet.with_least_move(slot, kept[index + 1..])
+  }
+
   sheet.take_breaks_before(was.session.end)
   sheet
 }
@@ -45,8 +144,14 @@ pub fn Retiming.slots(self) -> List<SlotChange> {
 
 // Returns each slot that can be kept along with those that are kept before it.
 fn Retiming.slots_that_stay(self) -> List<Size> {
+  proved require @origins.is_empty()
+  claim @is_followed_by(result)
+
   var sheet = copy self, kept = List<Size>()
   for slot, turn in @was.turns {
+    invariant sheet.is_like(self) and sheet.stops_before(slot)
+    invariant @is_followed_by(kept) and every earlier in kept { earlier < slot }
+
     if turn.entry.is_slot() and sheet.with_slot(slot) is some(longer) {
       sheet = longer
       kept.push(slot)
@@ -59,6 +164,10 @@ fn Retiming.slots_that_stay(self) -> List<Size> {
 // Returns the sheet with this slot booked next, as near to its own time as leaves room for the
 // `later` ones. Its good times run from the earliest without a hole, so there's never a tie.
 fn Retiming.with_least_move(self, slot: Size, later: [Size]) -> Retiming {
+  proved require is_slot(@was, slot) and @stops_before(slot) and @is_followed_by(later)
+  proved require every next in later { slot < next }
+  claim result.is_like(self) and result.stops_before(slot + 1)
+
   own_time = @was.turns[slot].entry.time
   earliest = @with_slot(slot) else panic("the slots that stay have a good timing")
   if earliest.last_time() >= own_time { return earliest }
@@ -88,16 +197,28 @@ fn Retiming.with_least_move(self, slot: Size, later: [Size]) -> Retiming {
 }
 
 fn Retiming.has_room_for(self, slots: [Size]) -> Bool {
+  proved require @is_followed_by(slots)
+
   var sheet = copy self
-  for slot in slots { sheet = sheet.with_slot(slot) else return false }
+  for index, slot in slots {
+    invariant sheet.is_followed_by(slots[index..])
+
+    sheet = sheet.with_slot(slot) else return false
+  }
+
   true
 }
 
 // Returns the sheet with this slot booked next, at the first time that it may have and at which
 // it's within the limit. Returns none if there's no such time.
 fn Retiming.with_slot(self, slot: Size, not_before: TimeOfDay = 0) -> Retiming? {
+  proved require is_slot(@was, slot) and @stops_before(slot)
+  claim if result is some(longer) { longer.is_like(self) and longer.stops_before(slot + 1) }
+
   var sheet = copy self
   for time in max(not_before, @last_time())..@was.session.end {
+    invariant sheet.is_like(self) and sheet.stops_before(slot)
+
     if not @may_have(slot, time) { continue }
     sheet.take_breaks_before(time)
     if sheet.now.has_room_at(time, @limit) {
@@ -111,6 +232,10 @@ fn Retiming.with_slot(self, slot: Size, not_before: TimeOfDay = 0) -> Retiming? 
 
 // A slot may keep its own time, or go wherever an extra booking of its type could be tried.
 fn Retiming.may_have(self, slot: Size, time: TimeOfDay) -> Bool {
+  claim if result and @was.session.start <= time < @was.session.end {
+    is_allowed(@was, @grid, slot, time)
+  }
+
   entry = @was.turns[slot].entry
   time == entry.time
     or ((time - @was.session.start) % @grid == 0
@@ -121,14 +246,28 @@ fn Retiming.may_have(self, slot: Size, time: TimeOfDay) -> Bool {
 fn Retiming.last_time(self) -> TimeOfDay { @now.turns.last()?.entry.time else @was.session.start }
 
 fn Retiming.take_breaks_before(edit self, time: TimeOfDay) {
+  claim @is_like(old self)
+  claim every at in @origins { not is_slot(@was, at) or (old @origins).has(at) }
+  claim every at, turn in @was.turns {
+    if turn.entry.time < time { at < @next_break }
+  }
+
   while @next_break < @was.turns.size and @was.turns[@next_break].entry.time < time {
     entry = @was.turns[@next_break].entry
-    if not entry.is_slot() { @book(@next_break, entry.time) }
+    if not entry.is_slot() {
+      @now.push(entry)
+      @origins.push(@next_break)
+    }
+
     @next_break += 1
   }
 }
 
-fn Retiming.book(edit self, at: Size, time: TimeOfDay) {
-  @now.push(Entry { ..@was.turns[at].entry, time })
-  @origins.push(at)
+fn Retiming.book(edit self, slot: Size, time: TimeOfDay) {
+  proved require is_slot(@was, slot) and @stops_before(slot)
+  proved require is_allowed(@was, @grid, slot, time) and @now.has_room(time, @limit)
+  claim @is_like(old self) and @stops_before(slot + 1)
+
+  @now.push(Entry { ..@was.turns[slot].entry, time })
+  @origins.push(slot)
 }
