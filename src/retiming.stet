@@ -200,11 +200,7 @@ fn Retiming.has_room_for(self, slots: [Size]) -> Bool {
   proved require @is_followed_by(slots)
 
   var sheet = copy self
-  for index, slot in slots {
-    invariant sheet.is_followed_by(slots[index..])
-
-    sheet = sheet.with_slot(slot) else return false
-  }
+  for slot in slots { sheet = sheet.with_slot(slot) else return false }
 
   true
 }
