@@ -46,7 +46,8 @@ and 3 if output was lost. A closed pipe ends it quietly with 141. Giving more th
 
 No template is refused for its size, but **hundreds of slots can take a great deal of time and memory.**
 The report on 40 slots takes seconds at most, on 240 two-minute slots about 20 seconds, and on 500
-day-long visits it uses up over 20 GB.
+day-long visits it uses up over 20 GB. Re-timing 50 slots takes about a second, or ten if each visit has
+dozens of lengths, and 240 slots take up to about 20 seconds.
 
 ## Writing a template
 A template is one clinician's session, within one day. Its lines may come in any order, and `#`
@@ -173,6 +174,13 @@ Proved, of a suggestion if one is made:
 - A gap is a slot and never a break. Its forecast is that of the template less just that one slot, and
   its Worst slot is no higher than before.
 
+Proved, of a re-timed sheet:
+- No slot is over the template's limit, outside the session or during a break.
+- The slots that stay keep their visit types and their order, and none is added or repeated. Each has its
+  own time, or one on the grid at which a visit of its average length fits before the session ends.
+- The session and every break stay put.
+- If no slot was over the limit, none is moved or left out.
+
 Proved, of the template and the arithmetic:
 - If a template is accepted, its slots and breaks are in order of time and within the session, and
   nothing is booked during a break.
@@ -188,10 +196,15 @@ Only tested:
 - That an extra booking or a gap is found whenever there is one, and that it's the best.
 - That a suggestion's words lead to just the change that its figures are for, and that `--waits`
   lists all of each slot's chances under a name of its own.
+- That re-timing leaves out no slot that could be kept, and moves each as little as it can. Where a slot
+  was over the limit, the proofs alone would allow leaving them all out.
+- That `--retime` prints each time and figure in its own place, that `--rewrite` writes those times and
+  changes nothing else, and that the report on what it writes has the figures given for now.
 - Reading each line, and that a good template is accepted with none of its lines dropped.
 - The messages, the exit codes, and that only what's certain or impossible prints as 100.0% or 0.0%.
 
-For the first three, every word and figure of the report and of `--waits`, rounded and exact, is compared
-with a model that plays out every possible day. Its generated clinics open at any time, last 16 minutes
-and have up to five slots and three breaks. On generated days of 20 slots, the tests check only that
-work, idle time and overtime add up.
+For the first five, every word and figure of the report, `--waits` and `--retime`, rounded and exact, and
+every byte of `--rewrite`, is compared with a model that plays out every possible day, and searches
+through every timing. Its generated clinics open at any time, last 16 minutes and have up to five slots
+and three breaks. On generated days of 20 slots, the tests check only that work, idle time and overtime
+add up. One day of 50 slots is re-timed, rewritten and then checked against its report.
