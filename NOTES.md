@@ -1,7 +1,9 @@
 # Notes
 
 ## Open questions
-None.
+- What should re-timing do when the fixed slots alone put one of them over the limit? No sheet can then
+  keep both rule 9 and rule 12, and the ticket doesn't say. For now `--retime` and `--rewrite` print no
+  sheet, name that slot's line and exit with 1. The report and `--waits` still work.
 
 ## Rules that always hold
 1. No visit starts before its appointment.
@@ -15,10 +17,12 @@ None.
 8. A suggestion's words describe just one change, and the figures beside it are those of the template
    with that change.
 9. A re-timed sheet has no slot over the limit, and its slots are in their old order.
-10. Re-timing leaves out no slot that could be kept along with those kept before it, and a sheet that's
-    already within the limit comes back unchanged.
+10. Re-timing leaves out no slot that could be kept along with all of the fixed slots and those kept
+    before it, and a sheet that's already within the limit comes back unchanged.
 11. The figures that `--retime` gives for now are those of the report on the template that `--rewrite`
     prints.
+12. A re-timed sheet has every fixed slot, at its own time.
+13. A fixed slot is never suggested as the gap.
 
 ## Other rules
 - Patients who come are on time, the clinician is ready at the session's start, and no visit's length
@@ -33,10 +37,12 @@ None.
   seeing the extra patient first would be within the limit.
 - Of equally good extra bookings, the earliest is suggested. Gaps that leave the same worst slot are
   ranked by expected waiting and overtime, and then the earliest is suggested. A gap is "not needed" if
-  it would lower neither.
+  it would lower neither, and the row says "only fixed slots" if only a fixed one would.
 - A gap is suggested even if some slot would still be over the limit. It moves no other slot.
-- Re-timing leaves out a slot only if no timing fits it in with the earlier ones that were kept, even
-  where leaving out one of those would make room for several.
+- Re-timing leaves out a slot only if no timing fits it in with the fixed slots and the earlier ones that
+  were kept, even where leaving out one of those would make room for several.
+- A fixed slot's time that's off the grid isn't open to other slots, unless it's their own time too.
+- If the fixed slots alone put several of them over the limit, re-timing names just the first to be seen.
 - The rows of `--retime` are in the order that the slots are seen, so those that share a time aren't
   numbered.
 - `--rewrite` keeps a byte-order mark at the start of the file, and each line ending in its place, when
