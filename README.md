@@ -61,6 +61,7 @@ starts a comment. [examples/morning.txt](examples/morning.txt) is a whole one.
 | `visit review 10=30% 15=45% 25=25% no-show 10%` | A visit type: its one-word name, its lengths in whole minutes with chances that total exactly 100%, and its no-show chance. |
 | `visit phone 5 10` | Lengths without chances are equally likely. Without `no-show`, everyone comes. |
 | `slot 08:30 review` | An appointment. Two at the same time are a double booking, and are seen in the order of their lines. |
+| `slot 11:20 review fixed` | An appointment that can't change, say because an interpreter is booked. |
 | `break 10:15-10:30` | A break. If the clinician is behind, it starts late and is still taken in full. |
 | `grid 10` | An extra booking or a slot's new time is tried every this many minutes from the session's start. The default is 5. |
 

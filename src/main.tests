@@ -223,6 +223,12 @@ test "a mistake in the template exits with 1" with scenarios {
   })
 }
 
+test "a word other than fixed after a slot's visit type is a mistake" with scenarios {
+  input = overbooked.replace("long # overbooked", "long  pinned # interpreter")
+  stderr = "waiting-odds: line 8: expected a line like: slot 08:00 review\n"
+  with_tool(() => expect run_command("", input: input) == CommandResult { exit_code: 1, stderr })
+}
+
 test "a missing file or an unknown option exits with 2" with scenarios {
   with_tool(() => {
     expect run_command("x")

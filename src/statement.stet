@@ -10,7 +10,7 @@ pub type Statement =
   | limit(Chance)
   | grid(Length)
   | visit(VisitType)
-  | slot(time: TimeOfDay, visit_name: Text)
+  | slot(time: TimeOfDay, visit_name: Text, is_fixed: Bool)
   | on_break(Period)
 
 pub data Mistake { message: Text }
@@ -40,7 +40,8 @@ pub fn parse(line: Str) -> Statement? {
     (:limit, [chance]) => :limit(parse_chance(chance))
     (:grid, [minutes]) => :grid(parse_minutes(minutes, least: 1))
     (:visit, [name, _, ..]) => :visit(parse_visit_type(name, words[2..]))
-    (:slot, [time, name]) => :slot(parse_time(time), name)
+    (:slot, [time, name]) => :slot(parse_time(time), name, false)
+    (:slot, [time, name, "fixed"]) => :slot(parse_time(time), name, true)
     (:on_break, [period]) => :on_break(parse_period(period))
     else => fail Mistake { message: "expected a line like: {keyword.example}" }
   }

@@ -16,9 +16,22 @@ test "blank lines and comments say nothing" {
 test "times, periods and minutes" {
   expect parse("session 0:00-24:00") is some(:session(Period { start: 0, end: 1440 }))
   expect parse("break 10:00-10:15") is some(:on_break(Period { start: 600, end: 615 }))
-  expect parse("  slot\t8:05 review # early") is some(:slot(485, "review"))
+  expect parse("  slot\t8:05 review # early") is some(:slot(485, "review", false))
   expect parse("long-wait 0") is some(:long_wait(0))
   expect parse("grid 10") is some(:grid(10))
+}
+
+test "the word fixed may follow a slot's visit type, which may itself be called fixed" {
+  expect parse("slot 11:20 double\tfixed# interpreter") is some(:slot(680, "double", true))
+  expect parse("slot 11:20 double # fixed") is some(:slot(680, "double", false))
+  expect parse("slot 09:00 fixed") is some(:slot(540, "fixed", false))
+  expect parse("slot 09:00 fixed fixed") is some(:slot(540, "fixed", true))
+}
+
+test "any other word after a slot's visit type is a mistake, and a break can't be fixed" {
+  words = each("a pinned", "a Fixed", "fixed a", "a fixed fixed", "a fixed b", "a b fixed")
+  expect mistake_in("slot 8:00 {words}") == "expected a line like: slot 08:00 review"
+  expect mistake_in("break 10:00-10:15 fixed") == "expected a line like: break 10:00-10:15"
 }
 
 test "every time reads back as it's written" (time: TimeOfDay) {

@@ -13,8 +13,8 @@ pub data Period { start: TimeOfDay, end: TimeOfDay } where start < end
 pub data VisitType { name: Text, lengths: Distribution, no_show: Chance }
 pub type Activity = visit(VisitType) | on_break(Length)
 
-// A slot or a break.
-pub data Entry { time: TimeOfDay, activity: Activity }
+// A slot or a break. A slot is fixed if the desk has said that it can't be moved or given up.
+pub data Entry { time: TimeOfDay, activity: Activity, is_fixed: Bool = false }
 
 // No slot should have more than `chance` of a wait of more than `long_wait` minutes.
 pub data Limit { long_wait: TimeOfDay, chance: Chance }

@@ -26,7 +26,7 @@ pub fn parse(text: Str) -> Template {
 pub fn slot_lines(text: Str) -> List<Size> {
   var slots = List<(TimeOfDay, Size)>()
   for line in parse_lines(text) {
-    if line.statement is :slot(time, _) { slots.push((time, line.number - 1)) }
+    if line.statement is :slot(time, _, _) { slots.push((time, line.number - 1)) }
   }
 
   slots.sorted().map(slot => slot.1)
@@ -71,7 +71,7 @@ fn read_settings(lines: [Line]) -> Template {
 
         visit_types.push(visit)
       }
-      :slot(_, _) | :on_break(_) => {}
+      :slot(_, _, _) | :on_break(_) => {}
     }
   }
 
@@ -120,7 +120,7 @@ fn read_entries(lines: [Line], settings: Template) -> List<Entry> {
   }
 
   for line in lines {
-    if line.statement is not :slot(time, name) { continue }
+    if line.statement is not :slot(time, name, is_fixed) { continue }
     visit = settings.visit_types.first_where(known => known.name == name)
       else fail line.mistake("there's no visit type called \"{name}\"")
     if not settings.session.has(time) {
@@ -131,7 +131,7 @@ fn read_entries(lines: [Line], settings: Template) -> List<Entry> {
       fail line.mistake("{clock_text(time)} is during a break")
     }
 
-    entries.push(Entry { time, activity: :visit(visit) })
+    entries.push(Entry { time, activity: :visit(visit), is_fixed })
   }
 
   entries.sort_by(entry => entry.time)

@@ -30,6 +30,11 @@ test "lines may come in any order, and a double booking keeps the file's" {
     == "08:00 a, 09:00 break of 15, 09:15 b, 09:15 a"
 }
 
+test "only the slots that are marked are fixed" {
+  template = parse("{settings}slot 9:15 a fixed\nbreak 9:00-9:15\nslot 9:15 a\nslot 8:00 a\n")
+  expect template.entries.map(entry => entry.is_fixed) == [false, false, true, false]
+}
+
 test "a file from Windows is read" {
   expect entries_in("\u{FEFF}{settings}slot 8:00 a\n".replace("\n", "\r\n")) == "08:00 a"
 }
@@ -87,7 +92,8 @@ test "a slot has a known type, within the session and outside the breaks" {
   expect mistake_in("{settings}slot 7:59 a") == "6: 07:59 isn't within the session"
   expect mistake_in("{settings}slot 12:00 a") == "6: 12:00 isn't within the session"
   time = each("09:00", "09:14")
-  expect mistake_in("{settings}slot {time} a\nbreak 9:00-9:15") == "6: {time} is during a break"
+  expect mistake_in("{settings}slot {time} {each("a", "a fixed")}\nbreak 9:00-9:15")
+    == "6: {time} is during a break"
 }
 
 test "breaks are within the session, and may touch but not overlap" {
