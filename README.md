@@ -85,7 +85,9 @@ is the highest chance of a long wait, and Total wait is the expected waiting of 
 - **An extra booking** goes where it adds the least waiting and overtime, among the times that keep
   every slot within the limit. It isn't put in a break, or so late that a visit of its average length
   would end after the session. If no time is left, the row says `no room`.
-- **A gap** is a slot to leave unbooked, for catching up. It's the one that lowers Worst slot most.
+- **A gap** is a slot to leave unbooked, for catching up. It's the one that lowers Worst slot most, of
+  those that aren't fixed. If none of those would help but a fixed one would, the row says
+  `only fixed slots`. The rest of the report, and `--waits`, treat a fixed slot like any other.
 
 Where slots share a time, a suggestion and `--waits` say which one they mean. A gap at
 `08:00 review (2 of 3)` is the second of the three slots at 08:00. An extra booking at `08:00 (2 of 2)`

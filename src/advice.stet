@@ -123,10 +123,13 @@ fn increase(before: Fraction, after: Fraction) -> Fraction {
   after.checked_sub(before) else panic("an extra booking never makes anything happen sooner")
 }
 
-// Tries leaving each slot unbooked, and returns the one that eases the session most, and the
-// earliest if there's a tie. Returns none if no gap would help.
+// Tries leaving unbooked each slot that isn't fixed, and returns the one that eases the session
+// most, and the earliest if there's a tie. Returns none if no such gap would help.
 pub fn best_gap(current: Forecast, limit: Limit) -> Change? {
   claim if result is some(gap) { is_one_slot_less(gap, current) }
+
+  // Nobody is told to give up a fixed slot.
+  claim if result is some(gap) { not current.turns[gap.at].entry.is_fixed }
 
   // Giving up a slot never leaves the worst one worse off.
   claim if result is some(gap) {
@@ -139,7 +142,7 @@ pub fn best_gap(current: Forecast, limit: Limit) -> Change? {
     // The least strain so far never has a worse slot than the template does.
     invariant least.worst_chance.is_at_most(worst_now)
 
-    if not turn.entry.is_slot() { continue }
+    if not turn.entry.is_slot() or turn.entry.is_fixed { continue }
     forecast = current.without(at)
     strain = Strain.of(forecast, limit)
     if strain.is_less_than(least) {
@@ -150,6 +153,18 @@ pub fn best_gap(current: Forecast, limit: Limit) -> Change? {
   }
 
   best
+}
+
+// Returns whether some fixed slot would ease the session, if it could be left unbooked.
+pub fn fixed_gap_would_help(current: Forecast, limit: Limit) -> Bool {
+  strain_now = Strain.of(current, limit)
+  for at, turn in current.turns {
+    if turn.entry.is_fixed and Strain.of(current.without(at), limit).is_less_than(strain_now) {
+      return true
+    }
+  }
+
+  false
 }
 
 // The entry that's named is a slot, and the forecast is of the same session without just that one.

@@ -84,11 +84,18 @@ test "a break is never given up for a gap" {
   expect gap_time("slot 8:09 a\nbreak 8:10-8:30\nslot 8:30 a\nslot 8:40 a") == "08:09"
 }
 
+test "a fixed slot is never the gap, even if the next best helps less" {
+  expect gap_time("visit b 30\nslot 8:00 a fixed\nslot 8:04 a\nslot 8:55 b") == "08:04"
+  expect gap_time("visit b 30\nslot 8:00 a fixed\nslot 8:04 a fixed\nslot 8:55 b") == "08:55"
+  expect gap_time("slot 8:00 a fixed\nslot 8:04 a fixed\nslot 8:30 a") is none
+}
+
 test "no gap is suggested if nobody can wait and there's no overtime" {
   expect gap_time(each("", "slot 8:00 a\nslot 8:10 a")) is none
 }
 
-test "the best gap matches the model's" (clinic: model.Clinic) {
+test "the best gap matches the model's" (drawn: model.Clinic) {
+  clinic = each(drawn, drawn.with_none_fixed())
   template = template_file.parse(clinic.text())
   gap = best_gap(Forecast.of(template), template.limit)
   expect gap.map(change => Int(change.at)) == clinic.best_gap_position()

@@ -18,6 +18,7 @@ fn gaps(clinic: Clinic) -> List<Reading> {
   bookings = clinic.bookings()
   var found = List<Reading>()
   for at, booking in bookings {
+    if booking.is_fixed { continue }
     if booking.booked is not :visit(number) { continue }
     for words in descriptions("gap {clinic.clock(booking.time)} type{number}", bookings, at) {
       found.push(Reading { words, bookings: bookings[..at] + bookings[at + 1..] })

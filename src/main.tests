@@ -192,6 +192,74 @@ test "--rewrite trades the lines of slots that now share a time" with scenarios 
   )
 }
 
+test "the gap isn't a fixed slot, though that still counts among those at its time" with scenarios {
+  sheet = """
+    session 09:00-10:00
+    long-wait 10
+    limit 25%
+    visit long 20 30
+    visit short 10
+    slot 09:00 long fixed
+    slot 09:00 short
+    slot 09:30 short
+    slot 09:40 long
+
+    """
+  stdout = """
+    Session 09:00-10:00. A long wait is more than 10 minutes. The limit is a chance of 25.0%.
+
+    Time   Visit  Allowed  Takes  Wait  Long wait  Idle  Overtime
+    09:00  long         0   25.0   0.0       0.0%   0.0       0.0
+    09:00  short       30   10.0  25.0     100.0%   0.0       0.0  over limit
+    09:30  short       10   10.0   5.0       0.0%   0.0       0.0
+    09:40  long        20   25.0   5.0       0.0%   0.0      10.0
+    Total                                           0.0      10.0
+
+    1 slot is over the limit.
+
+    One change   Best place            Worst slot  Total wait  Idle  Overtime
+    none                                   100.0%        35.0   0.0      10.0
+    extra long   no room
+    extra short  no room
+    gap          09:00 short (2 of 2)        0.0%         0.0   5.0       5.0
+
+    """
+  expect_output("", sheet, stdout)
+}
+
+test "the gap's row says so if only fixed slots would help" with scenarios {
+  sheet = """
+    session 09:00-10:00
+    long-wait 10
+    limit 25%
+    visit long 20 30
+    visit short 10
+    slot 09:00 long fixed
+    slot 09:25 short fixed
+    slot 09:50 short
+
+    """
+  stdout = """
+    Session 09:00-10:00. A long wait is more than 10 minutes. The limit is a chance of 25.0%.
+
+    Time   Visit  Allowed  Takes  Wait  Long wait  Idle  Overtime
+    09:00  long        25   25.0   0.0       0.0%   2.5       0.0
+    09:25  short       25   10.0   2.5       0.0%  12.5       0.0
+    09:50  short       10   10.0   0.0       0.0%   0.0       0.0
+    Total                                          15.0       0.0
+
+    No slot is over the limit.
+
+    One change   Best place        Worst slot  Total wait  Idle  Overtime
+    none                                 0.0%         2.5  15.0       0.0
+    extra long   no room
+    extra short  09:40                   0.0%         2.5   5.0       0.0
+    gap          only fixed slots
+
+    """
+  expect_output("", sheet, stdout)
+}
+
 test "options that each replace the report are refused together, by name" with scenarios {
   (arguments, named) = each(
     ("--retime --waits morning.txt", "--waits and --retime"),

@@ -13,6 +13,8 @@ type Quarters = Int where 0 <= it <= 4
 type LongWait = Int where 0 <= it <= 6
 pub type TypeNumber = Int where 0 <= it <= 1
 type Slots = List<(Time, TypeNumber)> where it.size <= 5
+type SlotNumber = Int where 0 <= it < 5
+type SlotNumbers = List<SlotNumber> where it.size <= 5
 type Breaks = List<(Time, Minutes)> where it.size <= 3
 
 data VisitType { first: Minutes, first_chance: Quarters, second: Minutes, no_show: Quarters }
@@ -21,6 +23,7 @@ pub data Clinic {
   opening: Opening,
   types: [VisitType; 2],
   slots: Slots,
+  fixed: SlotNumbers,  // the positions in `slots` of those that are fixed
   breaks: Breaks,
   long_wait: LongWait,
   limit: Quarters,
@@ -28,7 +31,7 @@ pub data Clinic {
 }
 
 pub type Booked = visit(type_number: Int) | rest(minutes: Int)
-pub data Booking { time: Int, booked: Booked }
+pub data Booking { time: Int, booked: Booked, is_fixed: Bool = false }
 
 pub data TurnOdds {
   is_slot: Bool,
@@ -68,9 +71,16 @@ fn Clinic.listed(self) -> List<Booking> {
     if end > time { rests.push(Booking { time, booked: :rest(end - time) }) }
   }
 
-  slots = @slots.filter(slot => not rests.any(rest => rest.is_break_at(slot.0)))
-  slots.map(slot => Booking { time: slot.0, booked: :visit(slot.1) }) + rests
+  slots = List.filled_by(@slots.size, at => Booking {
+    time: @slots[at].0,
+    booked: :visit(@slots[at].1),
+    is_fixed: @fixed.has(at),
+  })
+
+  slots.filter(slot => not rests.any(rest => rest.is_break_at(slot.time))) + rests
 }
+
+pub fn Clinic.with_none_fixed(self) -> Clinic { Clinic { ..self, fixed: [] } }
 
 pub fn Clinic.bookings(self) -> List<Booking> { @listed().sorted_by(booking => booking.time) }
 
@@ -87,8 +97,9 @@ pub fn Clinic.text(self) -> Text {
   }
 
   for booking in @listed() {
+    mark = if booking.is_fixed { " fixed" } else { "" }
     text.add(match booking.booked {
-      :visit(number) => "slot {@clock(booking.time)} type{number}\n"
+      :visit(number) => "slot {@clock(booking.time)} type{number}{mark}\n"
       :rest(minutes) => "break {@clock(booking.time)}-{@clock(booking.time + minutes)}\n"
     })
   }
@@ -205,6 +216,7 @@ pub fn Clinic.best_gap_position(self) -> Int? {
   before = @play(bookings)
   var helpful = List<((Int, Int), Int)>()
   for at, booking in bookings {
+    if booking.is_fixed { continue }
     odds = @play_without(at)
     strain = (odds.worst_chance(), odds.total_wait + odds.overtime)
     if booking.is_slot() and strain < (before.worst_chance(), before.total_wait + before.overtime) {

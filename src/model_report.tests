@@ -113,6 +113,7 @@ fn Printer.advice_table(self, odds: Odds) -> List<Text> {
 
   lines.push(match @clinic.best_gap_position() {
     some(at) => "gap {@slot_name(at)} {@figures(@clinic.play_without(at))}"
+    none if @clinic.with_none_fixed().best_gap_position() is not none => "gap only fixed slots"
     none => "gap not needed"
   })
 

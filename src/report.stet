@@ -119,6 +119,7 @@ fn advice_table(forecast: Forecast, template: Template, notation: Notation) -> T
       place = "{clock_text(gap.entry.time)} {label(gap.entry)}{order_text(forecast, gap.at)}"
       summary_row("gap", place, gap.forecast, template.limit, notation)
     }
+    none if advice.fixed_gap_would_help(forecast, template.limit) => ["gap", "only fixed slots"]
     none => ["gap", "not needed"]
   })
 

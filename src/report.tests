@@ -53,6 +53,11 @@ test "a gap says which slot it means, of those that share a time" {
   expect without_padding(report).has("gap 08:00 a (1 of 3) 0.0% 1.0 49.0 0.0")
 }
 
+test "no gap is needed if not even a fixed slot would help" {
+  expect without_padding(report_of("visit a 10\nslot 8:00 a fixed\nslot 8:10 a fixed"))
+    .has("gap not needed")
+}
+
 test "an extra double booking says where it goes among the slots at its time" {
   // If the long visit were seen first, the short one would be over the limit.
   text = "session 8:00-8:15\nlong-wait 5\nlimit 25%\ngrid 15\nvisit long 10\nvisit short 5\n"
@@ -98,7 +103,7 @@ test "however the desk follows a suggestion, it gets the figures beside it" (
   printer = Printer { clinic, is_exact: true }
   for line in write(template_file.parse(clinic.text()), :exact).lines() {
     if not line.starts_with("extra") and not line.starts_with("gap") { continue }
-    if line.ends_with("no room") or line.ends_with("not needed") { continue }
+    if ["no room", "not needed", "only fixed slots"].any(end => line.ends_with(end)) { continue }
     (words, figures) = desk.split_row(line, 4)
     meant = desk.readings(clinic).filter(reading => reading.words == words)
     expect not meant.is_empty()
