@@ -4,8 +4,9 @@ import io
 import system
 import ./notation { Notation }
 import ./report
-import ./retiming { Retiming }
+import ./retiming { FixedOverLimit, Retiming }
 import ./rewrite
+import ./template { clock_text }
 import ./template_file { InvalidTemplate }
 
 // Prints the exact waiting odds for each slot of a clinic's appointment template.
@@ -53,11 +54,20 @@ fn write_output(text: Str, options: Options) -> Text {
   if options.waits {
     report.write_waits(template, notation)
   } else if options.retime {
-    report.write_retimed(template, notation)
+    report.write_retimed(template, notation) catch slot { fail refusal(slot, text) }
   } else if options.rewrite {
-    rewrite.write(text, Retiming.of(template))
+    retiming = Retiming.of(template) catch slot { fail refusal(slot, text) }
+    rewrite.write(text, retiming)
   } else {
     report.write(template, notation)
+  }
+}
+
+fn refusal(slot: FixedOverLimit, text: Str) -> InvalidTemplate {
+  InvalidTemplate {
+    line_number: template_file.slot_lines(text)[slot.number] + 1,
+    message: "the sheet can't be re-timed, since the fixed slot at {clock_text(slot.time)} "
+      + "is over the limit even with only the fixed slots booked",
   }
 }
 

@@ -260,6 +260,19 @@ test "the gap's row says so if only fixed slots would help" with scenarios {
   expect_output("", sheet, stdout)
 }
 
+test "fixed slots that are over the limit by themselves can't be re-timed" with scenarios {
+  input = "session 9:00-10:00\nlong-wait 10\nlimit 0%\nvisit a 30\nbreak 9:00-9:05\n"
+    + "slot 9:20 a fixed\n\nslot 9:10 a fixed\nslot 9:05 a\n"
+  stderr = "waiting-odds: line 6: the sheet can't be re-timed, since the fixed slot at 09:20 "
+    + "is over the limit even with only the fixed slots booked\n"
+  with_tool(() => {
+    expect run_command(each("--retime", "--rewrite"), input: input)
+      == CommandResult { exit_code: 1, stderr }
+    expect run_command("", input: input).stdout.contains("2 slots are over the limit.")
+    expect run_command("--waits", input: input).exit_code == 0
+  })
+}
+
 test "options that each replace the report are refused together, by name" with scenarios {
   (arguments, named) = each(
     ("--retime --waits morning.txt", "--waits and --retime"),

@@ -28,13 +28,43 @@ pub fn with_breaks(clinic: Clinic, slots: [Booking]) -> List<Booking> {
   (slots + clinic.bookings().filter(each => not each.is_slot())).sorted_by(each => each.time)
 }
 
+fn fixed_positions(slots: [Booking]) -> List<Int> {
+  List.filled_by(slots.size, at => Int(at)).filter(at => slots[at].is_fixed)
+}
+
+// Returns the position among the slots of the first fixed one that's over the limit, with only the
+// fixed ones booked. If there's one, the clinic can't be re-timed.
+pub fn fixed_over_limit(clinic: Clinic) -> Int? {
+  slots = slots_of(clinic)
+  odds = clinic.play(with_breaks(clinic, slots.filter(slot => slot.is_fixed)))
+  over = try odds.turns.filter(turn => turn.is_slot).find_where(turn => not clinic.accepts(turn))
+  fixed_positions(slots)[over]
+}
+
+// Frees fixed slots, as the desk would after each refusal, until the clinic can be re-timed.
+pub fn without_clashes(drawn: Clinic) -> Clinic {
+  var clinic = copy drawn
+  while fixed_over_limit(clinic) is some(over) {
+    time = slots_of(clinic)[over].time
+    freed =
+      clinic.fixed.filter(at => clinic.slots.get(at)?.0 == time).max() else panic("it's fixed")
+    clinic = Clinic { ..clinic, fixed: clinic.fixed.filter(at => at != freed) }
+  }
+
+  clinic
+}
+
 // Returns each slot with its new time, or none if it's left out.
 pub fn retimed(clinic: Clinic) -> List<Booking?> {
+  require fixed_over_limit(clinic) is none
+
   slots = slots_of(clinic)
-  var kept = List<Int>(), timing = List<Booking>()
-  for at in 0..slots.size {
-    if best_timing(clinic, [], (kept + [at]).map(each => slots[each])) is some(best) {
-      kept.push(at)
+  var kept = fixed_positions(slots), timing = slots.filter(slot => slot.is_fixed)
+  for at, slot in slots {
+    if slot.is_fixed { continue }
+    tried = (kept + [at]).sorted()
+    if best_timing(clinic, [], tried.map(each => slots[each])) is some(best) {
+      kept = tried
       timing = best
     }
   }
@@ -66,6 +96,7 @@ fn moves(before: [Booking], after: [Booking]) -> List<Int> {
 
 fn may_have(clinic: Clinic, slot: Booking, time: Int) -> Bool {
   if time < 0 or time >= session_end { return false }
+  if slot.is_fixed { return time == slot.time }
   time == slot.time or (slot.booked is :visit(number) and clinic.may_try_extra(time, number))
 }
 

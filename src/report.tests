@@ -129,7 +129,8 @@ test "every word and figure of a re-timed sheet matches the model's" (
   is_busy: Bool,
   is_exact: Bool,
 ) {
-  printer = Printer { clinic: if is_busy { busy.whole() } else { busy.clinic }, is_exact }
+  clinic = model_retiming.without_clashes(if is_busy { busy.whole() } else { busy.clinic })
+  printer = Printer { clinic, is_exact }
   template = template_file.parse(printer.clinic.text())
   notation: Notation = if is_exact { :exact } else { :rounded }
   expect without_padding(write_retimed(template, notation)) == printer.retimed()

@@ -4,7 +4,8 @@
 // - Booking a slot later never lengthens its own wait.
 // - Booking a slot earlier never lengthens the wait of a later one. That's so even if it passes a
 //   break, since the same work is done and none of it is held back any longer.
-// So if some slots have a good timing at all, booking each in turn as early as it can go is one.
+// So if some slots have a good timing at all, booking each in turn as early as it can go is one. A
+// fixed slot is no exception: it just has only one time that it can go.
 import ./advice { can_book, fits_on_average, is_open_time }
 import ./forecast { Forecast, Turn }
 import ./template { Entry, Length, Limit, Template, TimeOfDay, breaks_are_clear }
@@ -77,22 +78,34 @@ spec fn Retiming.is_followed_by(self, slots: [Size]) -> Bool {
   }
 }
 
+// A fixed slot that's over the limit even with only the fixed slots booked, so that no sheet has
+// them all and is within the limit. `number` is its position among the template's slots.
+pub data FixedOverLimit { number: Size, time: TimeOfDay }
+
 // Decides which slots stay, and then moves each in turn as little as it can.
 pub fn Retiming.of(template: Template) -> Retiming {
-  claim result.was.session == template.session and result.was.covers(template.entries)
-  claim result.grid == template.grid and result.limit == template.limit
+  claim if succeeds {
+    result.was.session == template.session and result.was.covers(template.entries)
+  }
+
+  claim if succeeds {
+    result.grid == template.grid and result.limit == template.limit
+  }
 
   // Only slots are left out.
-  claim every at, entry in template.entries {
-    entry.activity is :visit(_) or result.origins.has(at)
+  claim if succeeds {
+    every at, entry in template.entries { entry.activity is :visit(_) or result.origins.has(at) }
   }
 
   // No patient is booked outside the session, during a break or at too great a risk of a long wait.
-  claim every turn in result.now.turns {
-    template.session.start <= turn.entry.time < template.session.end and turn.keeps(template.limit)
+  claim if succeeds {
+    every turn in result.now.turns {
+      template.session.start <= turn.entry.time < template.session.end
+        and turn.keeps(template.limit)
+    }
   }
 
-  claim if breaks_are_clear(template.entries, template.session) {
+  claim if succeeds and breaks_are_clear(template.entries, template.session) {
     every turn in result.now.turns {
       turn.entry.activity is :on_break(_)
         or every entry in template.entries { not entry.blocks(turn.entry.time) }
@@ -100,8 +113,8 @@ pub fn Retiming.of(template: Template) -> Retiming {
   }
 
   // A sheet that's already within the limit comes back unchanged.
-  claim if every turn in result.was.turns { turn.keeps(template.limit) } {
-    result.now == result.was and every place, at in result.origins { at == place }
+  claim if every turn in Forecast.of(template).turns { turn.keeps(template.limit) } {
+    succeeds and result.now == result.was and every place, at in result.origins { at == place }
   }
 
   was = Forecast.of(template)
@@ -114,6 +127,11 @@ pub fn Retiming.of(template: Template) -> Retiming {
       origins: List.filled_by(count, at => at),
       next_break: count,
     }
+  }
+
+  if sheet.first_without_room(sheet.fixed_slots_from(0)) is some(slot) {
+    number = was.turns[..slot].count(turn => turn.entry.is_slot())
+    fail FixedOverLimit { number, time: was.turns[slot].entry.time }
   }
 
   spec blank = sheet
@@ -142,7 +160,8 @@ pub fn Retiming.slots(self) -> List<SlotChange> {
   slots
 }
 
-// Returns each slot that can be kept along with those that are kept before it.
+// Returns the fixed slots, which must all have room, and each other slot that can be kept along
+// with them and those that are kept before it.
 fn Retiming.slots_that_stay(self) -> List<Size> {
   proved require @origins.is_empty()
   claim @is_followed_by(result)
@@ -152,13 +171,28 @@ fn Retiming.slots_that_stay(self) -> List<Size> {
     invariant sheet.is_like(self) and sheet.stops_before(slot)
     invariant @is_followed_by(kept) and every earlier in kept { earlier < slot }
 
-    if turn.entry.is_slot() and sheet.with_slot(slot) is some(longer) {
+    if not turn.entry.is_slot() { continue }
+    if turn.entry.is_fixed {
+      sheet = sheet.with_slot(slot) else panic("room has been left for every fixed slot")
+      kept.push(slot)
+    } else if sheet.with_slot(slot) is some(longer)
+        and longer.has_room_for(@fixed_slots_from(slot + 1)) {
       sheet = longer
       kept.push(slot)
     }
   }
 
   kept
+}
+
+fn Retiming.fixed_slots_from(self, first: Size) -> List<Size> {
+  var slots = List<Size>()
+  for slot in first..@was.turns.size {
+    entry = @was.turns[slot].entry
+    if entry.is_slot() and entry.is_fixed { slots.push(slot) }
+  }
+
+  slots
 }
 
 // Returns the sheet with this slot booked next, as near to its own time as leaves room for the
@@ -199,10 +233,17 @@ fn Retiming.with_least_move(self, slot: Size, later: [Size]) -> Retiming {
 fn Retiming.has_room_for(self, slots: [Size]) -> Bool {
   proved require @is_followed_by(slots)
 
-  var sheet = copy self
-  for slot in slots { sheet = sheet.with_slot(slot) else return false }
+  @first_without_room(slots) is none
+}
 
-  true
+// Books these slots in turn, each as early as it can go, and returns the first that has no room.
+fn Retiming.first_without_room(self, slots: [Size]) -> Size? {
+  proved require @is_followed_by(slots)
+
+  var sheet = copy self
+  for slot in slots { sheet = sheet.with_slot(slot) else return slot }
+
+  none
 }
 
 // Returns the sheet with this slot booked next, at the first time that it may have and at which
@@ -226,7 +267,8 @@ fn Retiming.with_slot(self, slot: Size, not_before: TimeOfDay = 0) -> Retiming? 
   none
 }
 
-// A slot may keep its own time, or go wherever an extra booking of its type could be tried.
+// A slot may keep its own time. Unless it's fixed, it may also go wherever an extra booking of its
+// type could be tried.
 fn Retiming.may_have(self, slot: Size, time: TimeOfDay) -> Bool {
   claim if result and @was.session.start <= time < @was.session.end {
     is_allowed(@was, @grid, slot, time)
@@ -234,7 +276,8 @@ fn Retiming.may_have(self, slot: Size, time: TimeOfDay) -> Bool {
 
   entry = @was.turns[slot].entry
   time == entry.time
-    or ((time - @was.session.start) % @grid == 0
+    or (not entry.is_fixed
+      and (time - @was.session.start) % @grid == 0
       and entry.activity is :visit(visit)
       and can_book(@was, visit, time))
 }

@@ -55,7 +55,46 @@ test "a template with no slots has nothing to re-time" {
   expect timed(each("", "break 8:00-9:00")) == ""
 }
 
-fn expect_times_of_model(clinic: Clinic) {
+test "a fixed slot stays put, and the others move around it" {
+  expect timed("slot 8:15 a\nslot 8:20 a\nslot 8:25 a") == "08:15 08:25 08:35"
+  expect timed("slot 8:15 a\nslot 8:20 a fixed\nslot 8:25 a") == "08:10 08:20 08:30"
+  expect timed("slot 8:45 a fixed\nslot 8:50 a") == "08:45 out"
+}
+
+test "a fixed slot may be off the grid, or too late for its average length" {
+  expect timed("slot 8:10 a\nslot 8:13 a fixed\nslot 8:59 long fixed") == "08:00 08:13 08:59"
+}
+
+test "an earlier slot is left out to make room for a fixed one, even one that's not next" {
+  expect timed("slot 8:00 long\nslot 8:10 a\nslot 8:30 a fixed") == "out 08:10 08:30"
+  lines = "slot 8:00 long\nslot 8:35 a fixed\nslot 8:40 a fixed"
+  expect new_times(strict.replace("long-wait 0", "long-wait 5") + lines) == [none, 515, 520]
+}
+
+test "a slot doesn't pass a fixed one, even if there's room on the other side" {
+  expect timed("slot 8:00 a\nslot 8:05 a fixed") == "out 08:05"
+  expect timed("slot 8:50 a fixed\nslot 8:50 a") == "08:50 out"
+  expect timed("slot 8:00 a\nslot 8:00 a fixed") == "out 08:00"
+}
+
+test "a slot may come to share a fixed one's time, on either side of it" {
+  text = "session 8:00-9:00\nlong-wait 10\nlimit 0%\ngrid 30\nvisit a 10\nvisit b 25\n"
+  expect new_times("{text}slot 8:00 b\nslot 8:05 a\nslot 8:30 a fixed") == [480, 510, 510]
+  expect new_times("{text}slot 8:30 a fixed\nslot 8:45 b\nslot 8:55 a") == [510, 510, 535]
+}
+
+test "there's no re-timed sheet if the fixed slots alone put one of them over the limit" {
+  expect timed(
+    "slot 8:00 a\nslot 8:10 a fixed\nslot 8:19 a fixed\nslot 8:20 a fixed"
+  ) fails FixedOverLimit { number: 2, time: 499 }
+  expect timed("slot 8:15 a fixed\nbreak 8:20-8:30\nslot 8:30 a fixed") fails FixedOverLimit {
+    number: 1,
+    time: 510,
+  }
+}
+
+fn expect_times_of_model(drawn: Clinic) {
+  clinic = each(model_retiming.without_clashes(drawn), drawn.with_none_fixed())
   expect new_times(clinic.text())
     == model_retiming.retimed(clinic).map(slot => slot.map(now => clinic.opening + now.time))
 }
@@ -66,4 +105,16 @@ test "the slots that stay, and their times, are the model's" (clinic: Clinic) {
 
 test "a busy clinic is re-timed as in the model" (busy: BusyClinic) {
   expect_times_of_model(busy.whole())
+}
+
+fn refusal_of(text: Str) -> FixedOverLimit? {
+  _ = Retiming.of(template_file.parse(text)) catch FixedOverLimit(slot) { return slot }
+  none
+}
+
+test "a clinic is refused just when its fixed slots alone are over the limit" (busy: BusyClinic) {
+  clinic = each(busy.whole(), Clinic { ..busy.whole(), fixed: [0, 1, 2, 3, 4] })
+  slots = model_retiming.slots_of(clinic)
+  expect refusal_of(clinic.text()).map(slot => (Int(slot.number), slot.time - clinic.opening))
+    == model_retiming.fixed_over_limit(clinic).map(number => (number, slots[number].time))
 }

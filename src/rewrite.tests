@@ -40,7 +40,7 @@ data LineStyle { is_indented: Bool, has_blank_line_after: Bool, ending: Ending }
 data Typed { busy: BusyClinic, is_busy: Bool, styles: [LineStyle; 14], has_mark: Bool }
 
 fn Typed.clinic(self) -> Clinic {
-  if @is_busy { @busy.whole() } else { @busy.clinic }
+  model_retiming.without_clashes(if @is_busy { @busy.whole() } else { @busy.clinic })
 }
 
 fn Typed.lines(self) -> List<Text> {
