@@ -40,9 +40,9 @@ gap           11:00 review        5.6%        15.4  51.4       5.6
 - `--rewrite` prints the template with those new times, in place of the report.
 - With no file, the template is read from standard input.
 
-It exits with 1 for a mistake in the template, 2 for a wrong option or a file that can't be read,
-and 3 if output was lost. A closed pipe ends it quietly with 141. Giving more than one of `--waits`,
-`--retime` and `--rewrite` counts as a wrong option.
+It exits with 1 for a mistake in the template or fixed slots that rule out re-timing, 2 for a wrong
+option or a file that can't be read, and 3 if output was lost. A closed pipe ends it quietly with 141.
+Giving more than one of `--waits`, `--retime` and `--rewrite` counts as a wrong option.
 
 No template is refused for its size, but **hundreds of slots can take a great deal of time and memory.**
 The report on 40 slots takes seconds at most, on 240 two-minute slots about 20 seconds, and on 500
@@ -132,17 +132,33 @@ now        3        0.0%        20.0   0.0      10.0
   They may come to share a time, or pass to the other side of a break.
 - **A slot may always keep its own time.** Otherwise it may go where an extra booking of its type could
   be tried: on the grid, outside every break, and early enough for its average length to fit.
-- **Earlier slots have the first right to stay.** A slot is left out only if there's no way to time it,
-  and those kept before it, within the limit. The command still exits with 0.
+- **A fixed slot is never moved or left out.** An earlier slot may move, or be left out, to make room for
+  it, and none passes it. It has `fixed` under Moved, and doesn't count as moved.
+- **Of the others, earlier slots have the first right to stay.** A slot is left out only if there's no way
+  to time it, the fixed slots and those kept before it, within the limit. The command still exits with 0.
 - **The first slot moves as few minutes as it can,** then the second, and so on, while leaving room for
   all that stay. So a sheet that's already within the limit comes back unchanged.
+
+With `slot 9:20 long fixed`, the hour above keeps that slot and leaves out the one at 09:10:
+
+```
+Was    Visit  Now       Moved  Long wait was  Long wait now
+09:00  long   09:00                     0.0%           0.0%
+09:10  long   left out                100.0%
+09:20  long   09:20     fixed         100.0%           0.0%
+09:45  short  09:50        +5         100.0%           0.0%
+```
+
+If a fixed slot is over the limit even with only the fixed slots booked, no timing can help. `--retime`
+and `--rewrite` then print no sheet, name that slot's line and exit with 1. Change or unfix that slot or
+an earlier fixed one, or loosen the limit.
 
 `--rewrite` prints your own template with those times, ready to save. Save it under a new name, since
 the shell would empty the old file before it's read.
 
     tmp/main --rewrite sheet.txt > retimed.txt
 
-The hour's slots become:
+With none of them fixed, the hour's slots become:
 
 ```
 slot 9:00 long
@@ -152,7 +168,8 @@ slot 09:50 short
 ```
 
 Slots that now share a time trade lines among themselves, comments included, where that's needed to keep
-their order. All else stays exactly as written, and `--exact` makes no difference.
+their order. A fixed slot's line keeps its word, and may be traded too. All else stays exactly as written,
+and `--exact` makes no difference.
 
 ## What's proved, and what's tested
 The proofs run from the template once it's been read to the forecast that the report is written from.

@@ -260,6 +260,139 @@ test "the gap's row says so if only fixed slots would help" with scenarios {
   expect_output("", sheet, stdout)
 }
 
+test "--retime works around the family doctor's interpreter" with scenarios {
+  sheet = family_doctor.utf8_lossy().replace("11:20 double", "11:20 double fixed # interpreter")
+  stdout = """
+    Session 08:30-12:30. A long wait is more than 20 minutes. The limit is a chance of 20.0%.
+
+    Was    Visit    Now       Moved  Long wait was  Long wait now
+    08:30  routine  08:30                     0.0%           0.0%
+    08:40  routine  08:40                     0.0%           0.0%
+    08:50  routine  08:45        -5           1.3%           3.9%
+    09:00  double   08:50       -10           3.0%          13.0%
+    09:20  routine  09:10       -10           5.3%          19.9%
+    09:30  routine  09:25        -5           7.6%          13.6%
+    09:40  routine  09:35        -5          10.2%          16.1%
+    09:50  routine  09:45        -5          12.8%          18.8%
+    10:00  routine  10:00                    15.2%          13.2%
+    10:10  routine  10:10                    17.7%          15.2%
+    10:20  routine  10:20                    20.1%          17.4%
+    10:50  routine  10:50                    22.4%          19.6%
+    11:00  routine  11:05        +5          24.7%          14.3%
+    11:10  routine  left out                 26.9%
+    11:20  double   11:20     fixed          29.0%          10.4%
+    11:40  routine  11:35        -5          30.2%          17.8%
+    11:50  routine  11:50                    32.0%          13.5%
+    12:00  routine  12:00                    33.9%          15.6%
+    12:10  routine  12:10                    35.6%          17.8%
+    12:20  routine  12:20                    37.3%          20.0%
+
+    Slots moved: 8. Left out: 1.
+
+    Sheet  Slots  Worst slot  Total wait  Idle  Overtime
+    was       20       37.3%       195.6  13.1      18.8
+    now       19       20.0%       160.7  17.1      12.5
+
+    """
+  expect_output("--retime", sheet, stdout)
+}
+
+test "--retime leaves out an earlier slot for a fixed one, which doesn't count as moved"
+    with scenarios {
+  sheet = overbooked.replace("long # overbooked", "long  fixed # interpreter")
+  stdout = """
+    Session 09:00-10:00. A long wait is more than 10 minutes. The limit is a chance of 0.0%.
+
+    Was    Visit  Now       Moved  Long wait was  Long wait now
+    09:00  long   09:00                     0.0%           0.0%
+    09:10  long   left out                100.0%
+    09:20  long   09:20     fixed         100.0%           0.0%
+    09:45  short  09:50        +5         100.0%           0.0%
+
+    Slots moved: 1. Left out: 1.
+
+    Sheet  Slots  Worst slot  Total wait  Idle  Overtime
+    was        4      100.0%       105.0   0.0      40.0
+    now        3        0.0%        20.0   0.0      10.0
+
+    """
+  expect_output("--retime", sheet, stdout)
+}
+
+test "--retime tells a visit type called fixed from the mark" with scenarios {
+  sheet = """
+    session 09:00-10:00
+    long-wait 5
+    limit 0%
+    visit fixed 20
+    slot 09:00 fixed
+    slot 09:10 fixed
+    slot 09:37 fixed fixed
+
+    """
+  stdout = """
+    Session 09:00-10:00. A long wait is more than 5 minutes. The limit is a chance of 0.
+
+    Was    Visit  Now    Moved  Long wait was  Long wait now
+    09:00  fixed  09:00                     0              0
+    09:10  fixed  09:15     +5              1              0
+    09:37  fixed  09:37  fixed              0              0
+
+    Slots moved: 1. Left out: 0.
+
+    Sheet  Slots  Worst slot  Total wait  Idle  Overtime
+    was        3           1          13     0         0
+    now        3           0           8     0         0
+
+    """
+  expect_output("--retime --exact", sheet, stdout)
+}
+
+test "--rewrite leaves a fixed slot's line as it was written" with scenarios {
+  sheet = overbooked.replace("long # overbooked", "long  fixed # interpreter")
+  stdout = """
+    session 09:00-10:00
+    long-wait 10
+    limit 0%
+    visit long 30
+    visit short 10
+    slot 9:00 long
+    # left out: slot 9:10 long
+    slot 9:20 long  fixed # interpreter
+    slot 09:50 short
+
+    """
+  expect_output("--rewrite", sheet, stdout)
+}
+
+test "--rewrite trades a fixed slot's line like any other" with scenarios {
+  sheet = """
+    session 09:00-09:40
+    long-wait 10
+    limit 0%
+    grid 20
+    visit review 20
+    visit phone 5
+    slot 09:20 review # first
+    slot 09:20 review # second
+    slot 9:00 phone fixed # transport
+
+    """
+  stdout = """
+    session 09:00-09:40
+    long-wait 10
+    limit 0%
+    grid 20
+    visit review 20
+    visit phone 5
+    slot 9:00 phone fixed # transport
+    slot 09:20 review # second
+    slot 09:00 review # first
+
+    """
+  expect_output("--rewrite", sheet, stdout)
+}
+
 test "fixed slots that are over the limit by themselves can't be re-timed" with scenarios {
   input = "session 9:00-10:00\nlong-wait 10\nlimit 0%\nvisit a 30\nbreak 9:00-9:05\n"
     + "slot 9:20 a fixed\n\nslot 9:10 a fixed\nslot 9:05 a\n"

@@ -32,6 +32,7 @@ pub fn Printer.retimed(self) -> List<Text> {
     var line = @place(slot)
     if changes[at] is some(changed) {
       line.add(" {@clinic.clock(changed.time)}")
+      if slot.is_fixed { line.add(" fixed") }
       if changed.time > slot.time { line.add(" +{changed.time - slot.time}") }
       if changed.time < slot.time { line.add(" -{slot.time - changed.time}") }
       if changed.time != slot.time { moved += 1 }

@@ -137,7 +137,8 @@ fn moves(retiming: Retiming, limit: Limit, notation: Notation) -> Text {
     if slot.now is some(now) {
       minutes = now.entry.time - was.entry.time
       chance_now = notation.chance(now.long_wait_chance(limit))
-      rows.push(cells + [clock_text(now.entry.time), move_text(minutes), chance_was, chance_now])
+      move = if was.entry.is_fixed { "fixed" } else { move_text(minutes) }
+      rows.push(cells + [clock_text(now.entry.time), move, chance_was, chance_now])
       if minutes != 0 { moved += 1 }
     } else {
       rows.push(cells + ["left out", "", chance_was])

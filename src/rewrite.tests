@@ -110,6 +110,13 @@ test "the report on a rewritten template has the figures for now, and no slot ov
   expect rewritten(saved) == saved
 }
 
+test "a rewritten template has each fixed slot's line, just as it was typed" (typed: Typed) {
+  saved = rewritten(typed.text(typed.lines()))
+  fixed_lines = template_file.split_lines(saved).filter(line => line.contains("fixed"))
+  expect fixed_lines.map(line => "{line}").sorted()
+    == typed.lines().filter(line => line.contains("fixed")).sorted()
+}
+
 fn slot_rows(output: Str) -> List<List<Str>> {
   output.lines()
     .filter(line => line.get(2) == ':' and line.contains("type"))
