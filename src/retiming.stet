@@ -49,12 +49,17 @@ spec fn is_slot(sheet: Forecast, at: Int) -> Bool {
   0 <= at < sheet.turns.size and sheet.turns[at].entry.activity is :visit(_)
 }
 
-// It's the entry's own time, or the entry is a slot and an extra booking of its type could go
-// there.
+spec fn is_fixed_slot(sheet: Forecast, at: Int) -> Bool {
+  is_slot(sheet, at) and sheet.turns[at].entry.is_fixed
+}
+
+// It's the entry's own time, or the entry is a slot that isn't fixed, and an extra booking of its
+// type could go there.
 spec fn is_allowed(was: Forecast, grid: Length, at: Int, time: Int) -> Bool {
   0 <= at < was.turns.size
     and (time == was.turns[at].entry.time
       or (was.turns[at].entry.activity is :visit(visit)
+        and not was.turns[at].entry.is_fixed
         and is_open_time(time, was, grid)
         and fits_on_average(visit, was.session.end - time)))
 }
@@ -67,6 +72,11 @@ spec fn Retiming.is_like(self, other: Retiming) -> Bool {
 // Every slot that has been booked came before this position.
 spec fn Retiming.stops_before(self, slot: Int) -> Bool {
   every at in @origins { not is_slot(@was, at) or at < slot }
+}
+
+// It has every entry that `other` has.
+spec fn Retiming.extends(self, other: Retiming) -> Bool {
+  every at in other.origins { @origins.has(at) }
 }
 
 // These are slots that are still to come, in their order.
@@ -96,6 +106,24 @@ pub fn Retiming.of(template: Template) -> Retiming {
   claim if succeeds {
     every at, entry in template.entries { entry.activity is :visit(_) or result.origins.has(at) }
   }
+
+  // Every fixed slot is there, at its own time.
+  claim if succeeds {
+    every at, entry in template.entries {
+      if entry.is_fixed { result.origins.has(at) }
+    }
+  }
+
+  claim if succeeds {
+    every place, at in result.origins {
+      if template.entries[at].is_fixed {
+        result.now.turns[place].entry.time == template.entries[at].time
+      }
+    }
+  }
+
+  // A template with no fixed slot is never refused.
+  claim if every entry in template.entries { not entry.is_fixed } { succeeds }
 
   // No patient is booked outside the session, during a break or at too great a risk of a long wait.
   claim if succeeds {
@@ -138,6 +166,7 @@ pub fn Retiming.of(template: Template) -> Retiming {
   kept = sheet.slots_that_stay()
   for index, slot in kept {
     invariant sheet.is_like(blank) and sheet.is_followed_by(kept[index..])
+    invariant every booked in kept[..index] { sheet.origins.has(booked) }
 
     sheet = sheet.with_least_move(slot, kept[index + 1..])
   }
@@ -165,11 +194,17 @@ pub fn Retiming.slots(self) -> List<SlotChange> {
 fn Retiming.slots_that_stay(self) -> List<Size> {
   proved require @origins.is_empty()
   claim @is_followed_by(result)
+  claim every at in 0..@was.turns.size {
+    if is_fixed_slot(@was, at) { result.has(at) }
+  }
 
   var sheet = copy self, kept = List<Size>()
   for slot, turn in @was.turns {
     invariant sheet.is_like(self) and sheet.stops_before(slot)
     invariant @is_followed_by(kept) and every earlier in kept { earlier < slot }
+    invariant every at in 0..slot {
+      if is_fixed_slot(@was, at) { kept.has(at) }
+    }
 
     if not turn.entry.is_slot() { continue }
     if turn.entry.is_fixed {
@@ -186,6 +221,12 @@ fn Retiming.slots_that_stay(self) -> List<Size> {
 }
 
 fn Retiming.fixed_slots_from(self, first: Size) -> List<Size> {
+  claim every index, slot in result {
+    first <= slot
+      and is_fixed_slot(@was, slot)
+      and every earlier in result[..index] { earlier < slot }
+  }
+
   var slots = List<Size>()
   for slot in first..@was.turns.size {
     entry = @was.turns[slot].entry
@@ -201,6 +242,7 @@ fn Retiming.with_least_move(self, slot: Size, later: [Size]) -> Retiming {
   proved require is_slot(@was, slot) and @stops_before(slot) and @is_followed_by(later)
   proved require every next in later { slot < next }
   claim result.is_like(self) and result.stops_before(slot + 1)
+  claim result.extends(self) and result.origins.has(slot)
 
   own_time = @was.turns[slot].entry.time
   earliest = @with_slot(slot) else panic("the slots that stay have a good timing")
@@ -239,6 +281,7 @@ fn Retiming.has_room_for(self, slots: [Size]) -> Bool {
 // Books these slots in turn, each as early as it can go, and returns the first that has no room.
 fn Retiming.first_without_room(self, slots: [Size]) -> Size? {
   proved require @is_followed_by(slots)
+  claim if result is some(slot) { slots.has(slot) }
 
   var sheet = copy self
   for slot in slots { sheet = sheet.with_slot(slot) else return slot }
@@ -251,10 +294,11 @@ fn Retiming.first_without_room(self, slots: [Size]) -> Size? {
 fn Retiming.with_slot(self, slot: Size, not_before: TimeOfDay = 0) -> Retiming? {
   proved require is_slot(@was, slot) and @stops_before(slot)
   claim if result is some(longer) { longer.is_like(self) and longer.stops_before(slot + 1) }
+  claim if result is some(longer) { longer.extends(self) and longer.origins.has(slot) }
 
   var sheet = copy self
   for time in max(not_before, @last_time())..@was.session.end {
-    invariant sheet.is_like(self) and sheet.stops_before(slot)
+    invariant sheet.is_like(self) and sheet.stops_before(slot) and sheet.extends(self)
 
     if not @may_have(slot, time) { continue }
     sheet.take_breaks_before(time)
@@ -285,7 +329,7 @@ fn Retiming.may_have(self, slot: Size, time: TimeOfDay) -> Bool {
 fn Retiming.last_time(self) -> TimeOfDay { @now.turns.last()?.entry.time else @was.session.start }
 
 fn Retiming.take_breaks_before(edit self, time: TimeOfDay) {
-  claim @is_like(old self)
+  claim @is_like(old self) and @extends(old self)
   claim every at in @origins { not is_slot(@was, at) or (old @origins).has(at) }
   claim every at, turn in @was.turns {
     if turn.entry.time < time { at < @next_break }
@@ -306,6 +350,7 @@ fn Retiming.book(edit self, slot: Size, time: TimeOfDay) {
   proved require is_slot(@was, slot) and @stops_before(slot)
   proved require is_allowed(@was, @grid, slot, time) and @now.has_room(time, @limit)
   claim @is_like(old self) and @stops_before(slot + 1)
+  claim @extends(old self) and @origins.has(slot)
 
   @now.push(Entry { ..@was.turns[slot].entry, time })
   @origins.push(slot)
