@@ -35,3 +35,13 @@ now=$(awk '$1 == "now" { print $3, $4, $5, $6 }' retimed)
 [ "$now" = "$(awk '$1 == "none" { print $2, $3, $4, $5 }' report)" ]
 
 timeout 60 "$PROGRAM" --rewrite saved | cmp - saved
+
+# With the four slots on the hour and the last one fixed, there's far less room for the others.
+sed -e '/^slot [0-9]*:00 /s/$/ fixed/' -e '$s/$/ fixed/' day > fixed_day
+grep 'fixed$' fixed_day > fixed_lines
+[ "$(wc -l < fixed_lines)" -eq 5 ]
+
+timeout 60 "$PROGRAM" --rewrite fixed_day > saved
+grep '^slot .* fixed$' saved | cmp - fixed_lines
+"$PROGRAM" saved > report
+grep -qx 'No slot is over the limit.' report
