@@ -130,8 +130,8 @@ now        3        0.0%        20.0   0.0      10.0
 
 - **Only slots move,** earlier or later. They keep their visit types and the order in which they're seen.
   They may come to share a time, or pass to the other side of a break.
-- **A slot may always keep its own time.** Otherwise it may go where an extra booking of its type could
-  be tried: on the grid, outside every break, and early enough for its average length to fit.
+- **A slot may always keep its own time.** Unless it's fixed, it may also go where an extra booking of its
+  type could be tried: on the grid, outside every break, and early enough for its average length to fit.
 - **A fixed slot is never moved or left out.** An earlier slot may move, or be left out, to make room for
   it, and none passes it. It has `fixed` under Moved, and doesn't count as moved.
 - **Of the others, earlier slots have the first right to stay.** A slot is left out only if there's no way
@@ -191,15 +191,17 @@ Proved, of a suggestion if one is made:
 - An extra booking keeps every slot within the limit, including the new one. It's on the grid, within
   the session and outside every break, and a visit of its average length fits before the session ends.
   It comes after any slot at its time, and none of the other slots or breaks is dropped or moved.
-- A gap is a slot and never a break. Its forecast is that of the template less just that one slot, and
-  its Worst slot is no higher than before.
+- A gap is a slot, and never a fixed one or a break. Its forecast is that of the template less just that
+  one slot, and its Worst slot is no higher than before.
 
 Proved, of a re-timed sheet:
 - No slot is over the template's limit, outside the session or during a break.
 - The slots that stay keep their visit types and their order, and none is added or repeated. Each has its
   own time, or one on the grid at which a visit of its average length fits before the session ends.
+- Every fixed slot is there, at its own time.
 - The session and every break stay put.
 - If no slot was over the limit, none is moved or left out.
+- Re-timing is never refused if no slot was over the limit, or if none is fixed.
 
 Proved, of the template and the arithmetic:
 - If a template is accepted, its slots and breaks are in order of time and within the session, and
@@ -213,18 +215,22 @@ Proved, of the template and the arithmetic:
 Only tested:
 - That the right means are put together for Takes, Wait, Idle, Overtime and Total wait, that the report
   uses the template's own limit and grid, and that each figure is printed in its own place.
-- That an extra booking or a gap is found whenever there is one, and that it's the best.
+- That an extra booking or a gap is found whenever there is one, and that it's the best. The choice
+  between `not needed` and `only fixed slots`, and that fixing a slot changes no other part of the report.
 - That a suggestion's words lead to just the change that its figures are for, and that `--waits`
   lists all of each slot's chances under a name of its own.
 - That re-timing leaves out no slot that could be kept, and moves each as little as it can. Where a slot
-  was over the limit, the proofs alone would allow leaving them all out.
+  was over the limit, the proofs alone would allow leaving out all that aren't fixed.
+- That re-timing is refused only if the fixed slots alone put one over the limit, and which one it names.
 - That `--retime` prints each time and figure in its own place, that `--rewrite` writes those times and
   changes nothing else, and that the report on what it writes has the figures given for now.
-- Reading each line, and that a good template is accepted with none of its lines dropped.
+- Reading each line, including the word `fixed`, and that a good template is accepted with none of its
+  lines dropped.
 - The messages, the exit codes, and that only what's certain or impossible prints as 100.0% or 0.0%.
 
-For the first five, every word and figure of the report, `--waits` and `--retime`, rounded and exact, and
+For the first six, every word and figure of the report, `--waits` and `--retime`, rounded and exact, and
 every byte of `--rewrite`, is compared with a model that plays out every possible day, and searches
-through every timing. Its generated clinics open at any time, last 16 minutes and have up to five slots
-and three breaks. On generated days of 20 slots, the tests check only that work, idle time and overtime
-add up. One day of 50 slots is re-timed, rewritten and then checked against its report.
+through every timing. Its generated clinics open at any time, last 16 minutes and have up to five slots,
+any of them fixed, and three breaks. On generated days of 20 slots, the tests check only that work, idle
+time and overtime add up. One day of 50 slots is re-timed, rewritten and then checked against its report,
+with and without fixed slots.
