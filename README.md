@@ -172,9 +172,11 @@ their order. A fixed slot's line keeps its word, and may be traded too. All else
 and `--exact` makes no difference.
 
 ## What's proved, and what's tested
-The proofs run from the template once it's been read to the forecast that the report is written from.
-They don't cover the text that's read or printed, and they say nothing of a run that crashes or runs
-out of memory.
+The command reads the template, works out a *forecast* of the chances for each slot and break, and prints
+its answers from that. The proofs cover the working out. They don't cover the text that's read or printed,
+and they say nothing of a run that crashes or runs out of memory. The chances are exact for a day on which
+the clinician starts on time, patients who come are on time, and no visit's length or no-show affects
+another's.
 
 Proved, of the forecast:
 - Each slot's waiting chances total exactly one.
@@ -184,8 +186,8 @@ Proved, of the forecast:
   plus the time that it takes.
 - Long wait is the exact chance of a wait of more than the template's minutes, and Worst slot is the
   highest of those in any slot.
-- It depends only on the session, the slots and the breaks. So a suggestion's forecast is the one that
-  a template with that change would have.
+- The same session, slots and breaks always give the same forecast. So a suggestion's forecast is the one
+  that a template with that change would have.
 
 Proved, of a suggestion if one is made:
 - An extra booking keeps every slot within the limit, including the new one. It's on the grid, within
@@ -203,6 +205,9 @@ Proved, of a re-timed sheet:
 - If no slot was over the limit, none is moved or left out.
 - Re-timing is never refused if no slot was over the limit, or if none is fixed.
 
+That re-timing leaves room for every fixed slot, and for each other slot that it has chosen to keep, is
+checked on every run and isn't proved. If that check failed, the command would crash and print no sheet.
+
 Proved, of the template and the arithmetic:
 - If a template is accepted, its slots and breaks are in order of time and within the session, and
   nothing is booked during a break.
@@ -210,13 +215,15 @@ Proved, of the template and the arithmetic:
   from a visit's line is only tested.
 - Adding, subtracting, multiplying and reducing fractions, and taking a mean, round nothing. That
   rests on one check that's made on every run: dividing by a common factor leaves no remainder.
-- A figure is rounded to the nearest tenth, with a half rounded up. Writing its digits is only tested.
+- A figure is rounded to the nearest tenth, with a half rounded up. Turning a chance into a percentage,
+  and writing the digits, are only tested.
 
 Only tested:
 - That the right means are put together for Takes, Wait, Idle, Overtime and Total wait, that the report
   uses the template's own limit and grid, and that each figure is printed in its own place.
-- That an extra booking or a gap is found whenever there is one, and that it's the best. The choice
-  between `not needed` and `only fixed slots`, and that fixing a slot changes no other part of the report.
+- That an extra booking or a gap is found whenever there is one, and that it's the best.
+- That the gap's row rightly says `not needed` or `only fixed slots`, and that fixing a slot changes no
+  other part of the report.
 - That a suggestion's words lead to just the change that its figures are for, and that `--waits`
   lists all of each slot's chances under a name of its own.
 - That re-timing leaves out no slot that could be kept, and moves each as little as it can. Where a slot
@@ -228,9 +235,9 @@ Only tested:
   lines dropped.
 - The messages, the exit codes, and that only what's certain or impossible prints as 100.0% or 0.0%.
 
-For the first six, every word and figure of the report, `--waits` and `--retime`, rounded and exact, and
-every byte of `--rewrite`, is compared with a model that plays out every possible day, and searches
-through every timing. Its generated clinics open at any time, last 16 minutes and have up to five slots,
+The tests compare every word and figure of the report, `--waits` and `--retime`, rounded and exact, and
+every byte of `--rewrite`, with a model that plays out every possible day, and searches through every
+timing. Its generated clinics open at any time, last 16 minutes and have up to five slots,
 any of them fixed, and three breaks. On generated days of 20 slots, the tests check only that work, idle
 time and overtime add up. One day of 50 slots is re-timed, rewritten and then checked against its report,
 with and without fixed slots.
