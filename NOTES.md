@@ -1,9 +1,7 @@
 # Notes
 
 ## Open questions
-- What should re-timing do when the fixed slots alone put one of them over the limit? No sheet can then
-  keep both rule 9 and rule 12, and the ticket doesn't say. For now `--retime` and `--rewrite` print no
-  sheet, name that slot's line and exit with 1. The report and `--waits` still work.
+None.
 
 ## Rules that always hold
 1. No visit starts before its appointment.
