@@ -393,6 +393,62 @@ test "--rewrite trades a fixed slot's line like any other" with scenarios {
   expect_output("--rewrite", sheet, stdout)
 }
 
+test "--retime keeps a slot that fits at a fixed one's time, off the grid" with scenarios {
+  sheet = """
+    session 09:00-10:00
+    long-wait 10
+    limit 0%
+    visit a 21
+    visit b 2
+    slot 9:00 a
+    slot 9:05 b
+    slot 9:13 a fixed
+
+    """
+  stdout = """
+    Session 09:00-10:00. A long wait is more than 10 minutes. The limit is a chance of 0.0%.
+
+    Was    Visit  Now    Moved  Long wait was  Long wait now
+    09:00  a      09:00                  0.0%           0.0%
+    09:05  b      09:13     +8         100.0%           0.0%
+    09:13  a      09:13  fixed           0.0%           0.0%
+
+    Slots moved: 1. Left out: 0.
+
+    Sheet  Slots  Worst slot  Total wait  Idle  Overtime
+    was        3      100.0%        26.0  16.0       0.0
+    now        3        0.0%        18.0  16.0       0.0
+
+    """
+  expect_output("--retime", sheet, stdout)
+}
+
+test "--rewrite puts a slot above the fixed one whose time it now shares" with scenarios {
+  sheet = """
+    session 09:00-10:00
+    long-wait 10
+    limit 0%
+    visit a 21
+    visit b 2
+    slot 9:13 a fixed # interpreter
+    slot 9:00 a
+    slot 9:05 b # results
+
+    """
+  stdout = """
+    session 09:00-10:00
+    long-wait 10
+    limit 0%
+    visit a 21
+    visit b 2
+    slot 09:13 b # results
+    slot 9:00 a
+    slot 9:13 a fixed # interpreter
+
+    """
+  expect_output("--rewrite", sheet, stdout)
+}
+
 test "fixed slots that are over the limit by themselves can't be re-timed" with scenarios {
   input = "session 9:00-10:00\nlong-wait 10\nlimit 0%\nvisit a 30\nbreak 9:00-9:05\n"
     + "slot 9:20 a fixed\n\nslot 9:10 a fixed\nslot 9:05 a\n"
