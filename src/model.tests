@@ -188,12 +188,16 @@ pub fn Odds.worst_chance(self) -> Int {
   @turns.filter(turn => turn.is_slot).map(turn => turn.long_wait).max() else 0
 }
 
-pub fn Clinic.may_try_extra(self, time: Int, type_number: Int) -> Bool {
+pub fn Clinic.fits_on_average(self, time: Int, type_number: Int) -> Bool {
   visit = @types[type_number]
   average_in_quarters = visit.first * visit.first_chance + visit.second * (4 - visit.first_chance)
+  time * 4 + average_in_quarters <= session_end * 4
+}
+
+pub fn Clinic.may_try_extra(self, time: Int, type_number: Int) -> Bool {
   time % @grid == 0
     and not @bookings().any(booking => booking.is_break_at(time))
-    and time * 4 + average_in_quarters <= session_end * 4
+    and @fits_on_average(time, type_number)
 }
 
 // Returns the time of the best extra booking of this type, by playing out every one.

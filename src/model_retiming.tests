@@ -96,8 +96,11 @@ fn moves(before: [Booking], after: [Booking]) -> List<Int> {
 
 fn may_have(clinic: Clinic, slot: Booking, time: Int) -> Bool {
   if time < 0 or time >= session_end { return false }
-  if slot.is_fixed { return time == slot.time }
-  time == slot.time or (slot.booked is :visit(number) and clinic.may_try_extra(time, number))
+  if time == slot.time { return true }
+  if slot.is_fixed { return false }
+  :visit(number) = slot.booked else return false
+  is_fixed_time = clinic.bookings().any(other => other.is_fixed and other.time == time)
+  clinic.may_try_extra(time, number) or (is_fixed_time and clinic.fits_on_average(time, number))
 }
 
 fn is_good(clinic: Clinic, slots: [Booking]) -> Bool {

@@ -107,6 +107,15 @@ test "a busy clinic is re-timed as in the model" (busy: BusyClinic) {
   expect_times_of_model(busy.whole())
 }
 
+type CoarseGrid = Int where 4 <= it <= 7
+
+test "a busy clinic whose fixed slots are mostly off the grid is re-timed as in the model" (
+  busy: BusyClinic,
+  grid: CoarseGrid,
+) {
+  expect_times_of_model(Clinic { ..busy.whole(), grid, fixed: [each(0, 1, 2), each(2, 4)] })
+}
+
 fn refusal_of(text: Str) -> FixedOverLimit? {
   _ = Retiming.of(template_file.parse(text)) catch FixedOverLimit(slot) { return slot }
   none
