@@ -15,8 +15,9 @@ None.
 8. A suggestion's words describe just one change, and the figures beside it are those of the template
    with that change.
 9. A re-timed sheet has no slot over the limit, and its slots are in their old order.
-10. Re-timing leaves out no slot that could be kept along with all of the fixed slots and those kept
-    before it, and a sheet that's already within the limit comes back unchanged.
+10. Re-timing leaves out no slot that could be kept, at a fixed slot's time or any other that it may
+    have, along with the fixed slots and those kept before it. A sheet that's already within the limit
+    comes back unchanged.
 11. The figures that `--retime` gives for now are those of the report on the template that `--rewrite`
     prints.
 12. A re-timed sheet has every fixed slot, at its own time.
@@ -39,7 +40,6 @@ None.
 - A gap is suggested even if some slot would still be over the limit. It moves no other slot.
 - Re-timing leaves out a slot only if no timing fits it in with the fixed slots and the earlier ones that
   were kept, even where leaving out one of those would make room for several.
-- A fixed slot's time that's off the grid isn't open to other slots, unless it's their own time too.
 - If the fixed slots alone put several of them over the limit, re-timing names just the first to be seen.
 - The rows of `--retime` are in the order that the slots are seen, so those that share a time aren't
   numbered.

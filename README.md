@@ -132,6 +132,8 @@ now        3        0.0%        20.0   0.0      10.0
   They may come to share a time, or pass to the other side of a break.
 - **A slot may always keep its own time.** Unless it's fixed, it may also go where an extra booking of its
   type could be tried: on the grid, outside every break, and early enough for its average length to fit.
+  A fixed slot's time is open to it too, on the grid or not, if its average length fits. Extra bookings
+  are tried only on the grid.
 - **A fixed slot is never moved or left out.** An earlier slot may move, or be left out, to make room for
   it, and none passes it. It has `fixed` under Moved, and doesn't count as moved.
 - **Of the others, earlier slots have the first right to stay.** A slot is left out only if there's no way
@@ -199,7 +201,8 @@ Proved, of a suggestion if one is made:
 Proved, of a re-timed sheet:
 - No slot is over the template's limit, outside the session or during a break.
 - The slots that stay keep their visit types and their order, and none is added or repeated. Each has its
-  own time, or one on the grid at which a visit of its average length fits before the session ends.
+  own time, or else a time on the grid or a fixed slot's, at which a visit of its average length fits before
+  the session ends.
 - Every fixed slot is there, at its own time.
 - The session and every break stay put.
 - If no slot was over the limit, none is moved or left out.

@@ -53,14 +53,18 @@ spec fn is_fixed_slot(sheet: Forecast, at: Int) -> Bool {
   is_slot(sheet, at) and sheet.turns[at].entry.is_fixed
 }
 
-// It's the entry's own time, or the entry is a slot that isn't fixed, and an extra booking of its
-// type could go there.
+spec fn is_fixed_time(sheet: Forecast, time: Int) -> Bool {
+  any at, turn in sheet.turns { is_fixed_slot(sheet, at) and turn.entry.time == time }
+}
+
+// It's the entry's own time. Or the entry is a slot that isn't fixed, the time is an open one or a
+// fixed slot's, and a visit of its average length fits there.
 spec fn is_allowed(was: Forecast, grid: Length, at: Int, time: Int) -> Bool {
   0 <= at < was.turns.size
     and (time == was.turns[at].entry.time
       or (was.turns[at].entry.activity is :visit(visit)
         and not was.turns[at].entry.is_fixed
-        and is_open_time(time, was, grid)
+        and (is_open_time(time, was, grid) or is_fixed_time(was, time))
         and fits_on_average(visit, was.session.end - time)))
 }
 
@@ -312,7 +316,7 @@ fn Retiming.with_slot(self, slot: Size, not_before: TimeOfDay = 0) -> Retiming? 
 }
 
 // A slot may keep its own time. Unless it's fixed, it may also go wherever an extra booking of its
-// type could be tried.
+// type could be tried, with each fixed slot's time counting as one on the grid.
 fn Retiming.may_have(self, slot: Size, time: TimeOfDay) -> Bool {
   claim if result and @was.session.start <= time < @was.session.end {
     is_allowed(@was, @grid, slot, time)
@@ -321,9 +325,13 @@ fn Retiming.may_have(self, slot: Size, time: TimeOfDay) -> Bool {
   entry = @was.turns[slot].entry
   time == entry.time
     or (not entry.is_fixed
-      and (time - @was.session.start) % @grid == 0
+      and ((time - @was.session.start) % @grid == 0 or @has_fixed_slot_at(time))
       and entry.activity is :visit(visit)
       and can_book(@was, visit, time))
+}
+
+fn Retiming.has_fixed_slot_at(self, time: TimeOfDay) -> Bool {
+  @was.turns.any(turn => turn.entry.time == time and turn.entry.is_slot() and turn.entry.is_fixed)
 }
 
 fn Retiming.last_time(self) -> TimeOfDay { @now.turns.last()?.entry.time else @was.session.start }

@@ -83,6 +83,13 @@ test "a slot may come to share a fixed one's time, on either side of it" {
   expect new_times("{text}slot 8:30 a fixed\nslot 8:45 b\nslot 8:55 a") == [510, 510, 535]
 }
 
+test "a fixed slot's time is open off the grid too, if the average length fits" {
+  text = "long-wait 13\nlimit 0%\ngrid 60\nvisit a 10\nvisit b 20 22\n"
+    + "slot 8:39 a fixed\nslot 8:55 b\nslot 8:58 a\n"
+  expect new_times("{text}session 8:00-9:00") == [519, 519, 538]
+  expect new_times("{text}session 8:00-8:59") == [519, 535, none]
+}
+
 test "there's no re-timed sheet if the fixed slots alone put one of them over the limit" {
   expect timed(
     "slot 8:00 a\nslot 8:10 a fixed\nslot 8:19 a fixed\nslot 8:20 a fixed"
