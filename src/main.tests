@@ -449,6 +449,99 @@ test "--rewrite puts a slot above the fixed one whose time it now shares" with s
   expect_output("--rewrite", sheet, stdout)
 }
 
+test "an extra booking's row says how late it makes lunch" with scenarios {
+  sheet = """
+    session 11:00-13:30
+    long-wait 10
+    limit 0%
+    visit a 50
+    slot 11:00 a
+    break 12:00-12:45
+
+    """
+  stdout = """
+    Session 11:00-13:30. A long wait is more than 10 minutes. The limit is a chance of 0.0%.
+
+    Time   Visit    Allowed  Takes  Wait  Long wait  Idle  Overtime
+    11:00  a             60   50.0   0.0       0.0%  10.0       0.0
+    12:00  (break)       90   45.0   0.0             45.0       0.0
+    Total                                            55.0       0.0
+
+    No slot is over the limit.
+
+    One change  Best place  Worst slot  Total wait  Idle  Overtime  Break late
+    none                          0.0%         0.0  55.0       0.0         0.0
+    extra a     11:50             0.0%         0.0   5.0       0.0        40.0
+    gap         not needed
+
+    """
+  expect_output("", sheet, stdout)
+}
+
+test "--retime says how late it makes lunch" with scenarios {
+  sheet = """
+    session 12:00-14:30
+    long-wait 10
+    limit 0%
+    visit a 30
+    break 12:30-13:30
+    slot 13:30 a
+    slot 13:45 a fixed
+
+    """
+  stdout = """
+    Session 12:00-14:30. A long wait is more than 10 minutes. The limit is a chance of 0.0%.
+
+    Was    Visit  Now    Moved  Long wait was  Long wait now
+    13:30  a      12:25    -65           0.0%           0.0%
+    13:45  a      13:45  fixed         100.0%           0.0%
+
+    Slots moved: 1. Left out: 0.
+
+    Sheet  Slots  Worst slot  Total wait  Idle  Overtime  Break late
+    was        2      100.0%        15.0  30.0       0.0         0.0
+    now        2        0.0%        10.0  30.0       0.0        25.0
+
+    """
+  expect_output("--retime", sheet, stdout)
+}
+
+test "Break late is the highest Wait of any break, and follows --exact" with scenarios {
+  sheet = """
+    session 09:00-11:00
+    long-wait 10
+    limit 0%
+    grid 30
+    visit a 10 25
+    slot 9:00 a
+    break 9:20-9:30
+    slot 9:40 a
+    break 9:50-10:00
+    break 10:50-11:00
+
+    """
+  stdout = """
+    Session 09:00-11:00. A long wait is more than 10 minutes. The limit is a chance of 0.
+
+    Time   Visit    Allowed  Takes  Wait  Long wait  Idle  Overtime
+    09:00  a             20   35/2     0          0     5         0
+    09:20  (break)       20     10   5/2             15/2         0
+    09:40  a             10   35/2     0          0     0         0
+    09:50  (break)       60     10  15/2             85/2         0
+    10:50  (break)       10     10     0                0         0
+    Total                                              55         0
+
+    No slot is over the limit.
+
+    One change  Best place  Worst slot  Total wait  Idle  Overtime  Break late
+    none                             0           0    55         0        15/2
+    extra a     10:30                0           0    40       5/2        15/2
+    gap         not needed
+
+    """
+  expect_output("--exact", sheet, stdout)
+}
+
 test "fixed slots that are over the limit by themselves can't be re-timed" with scenarios {
   input = "session 9:00-10:00\nlong-wait 10\nlimit 0%\nvisit a 30\nbreak 9:00-9:05\n"
     + "slot 9:20 a fixed\n\nslot 9:10 a fixed\nslot 9:05 a\n"
