@@ -184,6 +184,10 @@ fn Odds.stand_idle(edit self, edit clock: Int, until: Int, next: Int, chance: In
   }
 }
 
+pub fn TurnOdds.expected_wait(self) -> Int {
+  @waits.map((minutes, chance) => minutes * chance).sum()
+}
+
 pub fn Odds.worst_chance(self) -> Int {
   @turns.filter(turn => turn.is_slot).map(turn => turn.long_wait).max() else 0
 }

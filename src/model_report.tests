@@ -48,7 +48,7 @@ pub fn Printer.retimed(self) -> List<Text> {
     "",
     "Slots moved: {moved}. Left out: {slots.size - kept.size}.",
     "",
-    "Sheet Slots Worst slot Total wait Idle Overtime",
+    "Sheet Slots {@figure_names().join(" ")}",
     "was {slots.size} {@figures(was)}",
     "now {kept.size} {@figures(now)}",
   ]
@@ -74,9 +74,8 @@ fn Printer.slot_table(self, odds: Odds) -> List<Text> {
   }
 
   for at, turn in odds.turns {
-    wait = turn.waits.map((minutes, chance) => minutes * chance).sum()
     var line = "{@place(bookings[at])} {times[at + 1] - times[at]}"
-    line.add(" {@minutes(turn.takes)} {@minutes(wait)}")
+    line.add(" {@minutes(turn.takes)} {@minutes(turn.expected_wait())}")
     if turn.is_slot { line.add(" {@chance(turn.long_wait)}") }
     line.add(" {@minutes(turn.idle)} {@minutes(turn.overtime)}")
     if not @clinic.accepts(turn) { line.add(" over limit") }
@@ -96,7 +95,7 @@ fn Printer.verdict(self, odds: Odds) -> Text {
 
 fn Printer.advice_table(self, odds: Odds) -> List<Text> {
   var lines: List<Text> = [
-    "One change Best place Worst slot Total wait Idle Overtime",
+    "One change Best place {@figure_names().join(" ")}",
     "none {@figures(odds)}",
   ]
 
@@ -121,9 +120,17 @@ fn Printer.advice_table(self, odds: Odds) -> List<Text> {
   lines
 }
 
+pub fn Printer.figure_names(self) -> List<Text> {
+  var names: List<Text> = ["Worst slot", "Total wait", "Idle", "Overtime"]
+  if @clinic.bookings().any(booking => not booking.is_slot()) { names.push("Break late") }
+  names
+}
+
 pub fn Printer.figures(self, odds: Odds) -> Text {
+  latest = odds.turns.filter(turn => not turn.is_slot).map(turn => turn.expected_wait()).max()
   "{@chance(odds.worst_chance())} {@minutes(odds.total_wait)} "
     + "{@minutes(odds.idle)} {@minutes(odds.overtime)}"
+    + (latest.map(wait => " {@minutes(wait)}") else "")
 }
 
 fn Printer.slot_name(self, at: Int) -> Text {

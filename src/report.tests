@@ -104,7 +104,7 @@ test "however the desk follows a suggestion, it gets the figures beside it" (
   for line in write(template_file.parse(clinic.text()), :exact).lines() {
     if not line.starts_with("extra") and not line.starts_with("gap") { continue }
     if ["no room", "not needed", "only fixed slots"].any(end => line.ends_with(end)) { continue }
-    (words, figures) = desk.split_row(line, 4)
+    (words, figures) = desk.split_row(line, printer.figure_names().size)
     meant = desk.readings(clinic).filter(reading => reading.words == words)
     expect not meant.is_empty()
     for reading in meant {

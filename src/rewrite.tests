@@ -100,7 +100,8 @@ test "the report on a rewritten template has the figures for now, and no slot ov
   retimed = report.write_retimed(template_file.parse(text), :exact)
   saved = rewritten(text)
   checked = report.write(template_file.parse(saved), :exact)
-  expect figures(checked, "none", 4) == figures(retimed, "now", 4)
+  count = if text.contains("break") { 5 } else { 4 }
+  expect figures(checked, "none", count) == figures(retimed, "now", count)
   expect checked.contains("No slot is over the limit.")
 
   // Each slot has the same time, type and chance of a long wait in both, and in the same order.
