@@ -22,6 +22,7 @@ None.
     prints.
 12. A re-timed sheet has every fixed slot, at its own time.
 13. A fixed slot is never suggested as the gap.
+14. `Break late` is the highest Wait of any break in the report on that row's sheet.
 
 ## Other rules
 - Patients who come are on time, the clinician is ready at the session's start, and no visit's length

@@ -26,12 +26,12 @@ Total                                            40.6       9.2
 
 No slot is over the limit.
 
-One change    Best place    Worst slot  Total wait  Idle  Overtime
-none                             18.8%        33.3  40.6       9.2
+One change    Best place    Worst slot  Total wait  Idle  Overtime  Break late
+none                             18.8%        33.3  40.6       9.2         1.7
 extra new     no room
-extra review  08:40              23.3%        63.4  27.4      10.3
-extra phone   08:45              19.6%        43.3  33.4       9.5
-gap           11:00 review        5.6%        15.4  51.4       5.6
+extra review  08:40              23.3%        63.4  27.4      10.3         3.8
+extra phone   08:45              19.6%        43.3  33.4       9.5         2.2
+gap           11:00 review        5.6%        15.4  51.4       5.6         1.7
 ```
 
 - `--exact` prints fractions in place of rounded numbers.
@@ -81,6 +81,8 @@ Every figure is in minutes, unless it's a percentage.
 
 Each row of the last table is the whole session after that one change, so choose only one. Worst slot
 is the highest chance of a long wait, and Total wait is the expected waiting of all patients together.
+If the template has a break, Break late is the highest Wait of any break on that row's sheet. It plays no
+part in choosing a change, so look at it before you follow one.
 
 - **An extra booking** goes where it adds the least waiting and overtime, among the times that keep
   every slot within the limit. It isn't put in a break, or so late that a visit of its average length
@@ -126,7 +128,8 @@ was        4      100.0%       105.0   0.0      40.0
 now        3        0.0%        20.0   0.0      10.0
 ```
 
-[examples/family_doctor.txt](examples/family_doctor.txt) is a whole morning with ten slots over.
+[examples/family_doctor.txt](examples/family_doctor.txt) is a whole morning with ten slots over. It has a
+break, so its last table ends with Break late, as the report's does. That plays no part in choosing the times.
 
 - **Only slots move,** earlier or later. They keep their visit types and the order in which they're seen.
   They may come to share a time, or pass to the other side of a break.
@@ -188,6 +191,7 @@ Proved, of the forecast:
   plus the time that it takes.
 - Long wait is the exact chance of a wait of more than the template's minutes, and Worst slot is the
   highest of those in any slot.
+- Break late is the highest expected wait of any break, and there's such a figure just when there's a break.
 - The same session, slots and breaks always give the same forecast. So a suggestion's forecast is the one
   that a template with that change would have.
 

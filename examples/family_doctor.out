@@ -24,6 +24,6 @@ Was    Visit    Now       Moved  Long wait was  Long wait now
 
 Slots moved: 11. Left out: 1.
 
-Sheet  Slots  Worst slot  Total wait  Idle  Overtime
-was       20       37.3%       195.6  13.1      18.8
-now       19       20.0%       150.5  17.1      12.4
+Sheet  Slots  Worst slot  Total wait  Idle  Overtime  Break late
+was       20       37.3%       195.6  13.1      18.8        12.6
+now       19       20.0%       150.5  17.1      12.4        11.9

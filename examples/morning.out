@@ -16,9 +16,9 @@ Total                                            40.6       9.2
 
 No slot is over the limit.
 
-One change    Best place    Worst slot  Total wait  Idle  Overtime
-none                             18.8%        33.3  40.6       9.2
+One change    Best place    Worst slot  Total wait  Idle  Overtime  Break late
+none                             18.8%        33.3  40.6       9.2         1.7
 extra new     no room
-extra review  08:40              23.3%        63.4  27.4      10.3
-extra phone   08:45              19.6%        43.3  33.4       9.5
-gap           11:00 review        5.6%        15.4  51.4       5.6
+extra review  08:40              23.3%        63.4  27.4      10.3         3.8
+extra phone   08:45              19.6%        43.3  33.4       9.5         2.2
+gap           11:00 review        5.6%        15.4  51.4       5.6         1.7

@@ -215,6 +215,37 @@ pub fn Forecast.worst_chance(self, limit: Limit) -> Fraction {
   worst
 }
 
+// Returns the highest expected wait of any break, or none if there's no break.
+pub fn Forecast.break_late(self) -> Fraction? {
+  claim every turn in @turns {
+    turn.entry.activity is :visit(_) or (result is some(late) and turn.waits_at_most(late))
+  }
+
+  claim if result is some(late) {
+    any turn in @turns {
+      turn.entry.activity is :on_break(_)
+        and late.numerator.value() == turn.wait.minutes_above(0)
+        and late.denominator.value() == turn.wait.total.value()
+    }
+  }
+
+  var latest: Fraction? = none
+  for turn in @turns {
+    if turn.entry.is_slot() { continue }
+    wait = turn.wait.mean()
+    if latest is some(late) and wait.compare(late) <= 0 { continue }
+    latest = wait
+  }
+
+  latest
+}
+
+// Its expected wait is no more than this many minutes.
+pub spec fn Turn.waits_at_most(self, minutes: Fraction) -> Bool {
+  @wait.minutes_above(0) * minutes.denominator.value()
+    <= minutes.numerator.value() * @wait.total.value()
+}
+
 // Returns the expected minutes that this turn keeps a patient waiting. A no-show doesn't wait.
 pub fn Turn.patient_wait(self) -> Fraction {
   match @entry.activity {

@@ -76,9 +76,9 @@ test "--retime moves slots earlier to make room for later ones" with scenarios {
 
     Slots moved: 6. Left out: 0.
 
-    Sheet  Slots  Worst slot  Total wait  Idle  Overtime
-    was       10       18.8%        33.3  40.6       9.2
-    now       10        9.9%        33.2  38.7       7.2
+    Sheet  Slots  Worst slot  Total wait  Idle  Overtime  Break late
+    was       10       18.8%        33.3  40.6       9.2         1.7
+    now       10        9.9%        33.2  38.7       7.2        25.1
 
     """
   expect_output("--retime", strict_morning(), stdout)
@@ -289,9 +289,9 @@ test "--retime works around the family doctor's interpreter" with scenarios {
 
     Slots moved: 8. Left out: 1.
 
-    Sheet  Slots  Worst slot  Total wait  Idle  Overtime
-    was       20       37.3%       195.6  13.1      18.8
-    now       19       20.0%       160.7  17.1      12.5
+    Sheet  Slots  Worst slot  Total wait  Idle  Overtime  Break late
+    was       20       37.3%       195.6  13.1      18.8        12.6
+    now       19       20.0%       160.7  17.1      12.5        11.3
 
     """
   expect_output("--retime", sheet, stdout)

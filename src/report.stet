@@ -99,7 +99,7 @@ fn verdict(forecast: Forecast, limit: Limit) -> Text {
 // Each row is the whole session after that change alone.
 fn advice_table(forecast: Forecast, template: Template, notation: Notation) -> Text {
   var rows: List<List<Text>> = [
-    ["One change", "Best place", "Worst slot", "Total wait", "Idle", "Overtime"],
+    summary_heading("One change", "Best place", forecast),
     summary_row("none", "", forecast, template.limit, notation),
   ]
 
@@ -123,7 +123,7 @@ fn advice_table(forecast: Forecast, template: Template, notation: Notation) -> T
     none => ["gap", "not needed"]
   })
 
-  unicode.format_table(rows, [:left, :left, :right, :right, :right, :right])
+  unicode.format_table(rows, [:left, :left, :right, :right, :right, :right, :right])
 }
 
 // A table of what becomes of each slot, and then a count of the changes.
@@ -156,15 +156,22 @@ fn move_text(minutes: Int) -> Text {
 
 fn comparison(retiming: Retiming, limit: Limit, notation: Notation) -> Text {
   rows: List<List<Text>> = [
-    ["Sheet", "Slots", "Worst slot", "Total wait", "Idle", "Overtime"],
+    summary_heading("Sheet", "Slots", retiming.was),
     summary_row("was", "{slot_count(retiming.was)}", retiming.was, limit, notation),
     summary_row("now", "{slot_count(retiming.now)}", retiming.now, limit, notation),
   ]
 
-  unicode.format_table(rows, [:left, :right, :right, :right, :right, :right])
+  unicode.format_table(rows, [:left, :right, :right, :right, :right, :right, :right])
 }
 
 fn slot_count(forecast: Forecast) -> Size { forecast.turns.count(turn => turn.entry.is_slot()) }
+
+// No change adds or removes a break, so any row's forecast gives the same columns.
+fn summary_heading(name: Str, detail: Str, forecast: Forecast) -> List<Text> {
+  var row: List<Text> = [name, detail, "Worst slot", "Total wait", "Idle", "Overtime"]
+  if forecast.break_late() is not none { row.push("Break late") }
+  row
+}
 
 fn summary_row(
   name: Str,
@@ -173,7 +180,7 @@ fn summary_row(
   limit: Limit,
   notation: Notation,
 ) -> List<Text> {
-  [
+  var row: List<Text> = [
     name,
     detail,
     notation.chance(forecast.worst_chance(limit)),
@@ -181,6 +188,8 @@ fn summary_row(
     notation.minutes(forecast.idle()),
     notation.minutes(forecast.overtime()),
   ]
+  if forecast.break_late() is some(late) { row.push(notation.minutes(late)) }
+  row
 }
 
 fn label(entry: Entry) -> Text {

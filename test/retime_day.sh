@@ -29,10 +29,10 @@ timeout 60 "$PROGRAM" --rewrite day > saved
 "$PROGRAM" --exact saved > report
 grep -qx 'No slot is over the limit.' report
 
-# The worst slot's chance, the total wait, the idle time and the overtime.
-now=$(awk '$1 == "now" { print $3, $4, $5, $6 }' retimed)
+# The worst slot's chance, the total wait, the idle time, the overtime and the latest break.
+now=$(awk '$1 == "now" { print $3, $4, $5, $6, $7 }' retimed)
 [ -n "$now" ]
-[ "$now" = "$(awk '$1 == "none" { print $2, $3, $4, $5 }' report)" ]
+[ "$now" = "$(awk '$1 == "none" { print $2, $3, $4, $5, $6 }' report)" ]
 
 timeout 60 "$PROGRAM" --rewrite saved | cmp - saved
 
