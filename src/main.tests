@@ -40,11 +40,11 @@ test "--waits lists each slot's waits, and not a break's" with scenarios {
   with_tool(() => expect run_command("--waits --exact", input: input) == CommandResult { stdout })
 }
 
-fn expect_output(arguments: Str, sheet: Str, stdout: Str) {
+fn expect_output(arguments: Str, sheet: Str, stdout: Str, stderr: Str = "") {
   with_tool(() => {
     write_file("sheet.txt", sheet)
-    expect run_command("{arguments} sheet.txt") == CommandResult { stdout }
-    expect run_command(arguments, input: sheet) == CommandResult { stdout }
+    expect run_command("{arguments} sheet.txt") == CommandResult { stdout, stderr }
+    expect run_command(arguments, input: sheet) == CommandResult { stdout, stderr }
   })
 }
 
@@ -179,7 +179,14 @@ test "--rewrite comments out a slot that's left out, and keeps the line endings"
     slot 09:50 short
 
     """
-  expect_output("--rewrite", overbooked.replace("\n", "\r\n"), stdout.replace("\n", "\r\n"))
+  stderr = "waiting-odds: line 8: the slot at 09:20 was left out\n"
+  expect_output("--rewrite", overbooked.replace("\n", "\r\n"), stdout.replace("\n", "\r\n"), stderr)
+}
+
+test "--rewrite names a slot that's left out on standard error" with scenarios {
+  kept = "session 09:00-10:00\nlong-wait 10\nlimit 0%\nvisit a 60\nslot 9:00 a\n"
+  stderr = "waiting-odds: line 6: the slot at 09:30 was left out\n"
+  expect_output("--rewrite", "{kept}slot 9:30 a\n", "{kept}# left out: slot 9:30 a\n", stderr)
 }
 
 test "--rewrite trades the lines of slots that now share a time" with scenarios {
@@ -362,7 +369,8 @@ test "--rewrite leaves a fixed slot's line as it was written" with scenarios {
     slot 09:50 short
 
     """
-  expect_output("--rewrite", sheet, stdout)
+  stderr = "waiting-odds: line 7: the slot at 09:10 was left out\n"
+  expect_output("--rewrite", sheet, stdout, stderr)
 }
 
 test "--rewrite trades a fixed slot's line like any other" with scenarios {
