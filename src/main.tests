@@ -1,6 +1,7 @@
 // These tests run the real main on a simulated machine.
 import tasks
 import server/scenarios { CommandResult, run_command, start_command, write_file }
+import ./model_typed { Typed }
 
 const morning: [u8] = embed "../examples/morning.txt"
 const morning_report: [u8] = embed "../examples/morning.out"
@@ -187,6 +188,11 @@ test "--rewrite names a slot that's left out on standard error" with scenarios {
   kept = "session 09:00-10:00\nlong-wait 10\nlimit 0%\nvisit a 60\nslot 9:00 a\n"
   stderr = "waiting-odds: line 6: the slot at 09:30 was left out\n"
   expect_output("--rewrite", "{kept}slot 9:30 a\n", "{kept}# left out: slot 9:30 a\n", stderr)
+}
+
+test "--rewrite names every slot that it leaves out, and no other" (typed: Typed) with scenarios {
+  stdout = typed.text(typed.edited_lines())
+  expect_output("--rewrite", typed.text(typed.lines()), stdout, typed.notices())
 }
 
 test "--rewrite trades the lines of slots that now share a time" with scenarios {

@@ -1,6 +1,5 @@
 import ./desk
-import ./model { Clinic }
-import ./model_retiming { BusyClinic }
+import ./model_typed { Typed }
 import ./report
 
 fn rewritten(text: Str) -> Text { write(text, Retiming.of(template_file.parse(text))) }
@@ -28,61 +27,6 @@ test "lines that are traded leave their endings behind, so the last needs none" 
   expect rewritten(
     "slot 8:20 long # 3\r\n{settings} slot 8:05 a # 2\u{2028}slot 8:00 a # 1\rslot 8:29 a"
   ) == "slot 8:00 a # 1\r\n{settings} slot 08:00 a # 2\u{2028}slot 08:00 long # 3\rslot 8:29 a"
-}
-
-const endings = ["\n", "\r\n", "\r", "\u{b}", "\u{c}", "\u{85}", "\u{2028}", "\u{2029}"]
-
-type Ending = Int where 0 <= it < 8
-data LineStyle { is_indented: Bool, has_blank_line_after: Bool, ending: Ending }
-
-// A clinic as the desk might type it. Its slots come first, in no order, and each line has its
-// number as a comment.
-data Typed { busy: BusyClinic, is_busy: Bool, styles: [LineStyle; 14], has_mark: Bool }
-
-fn Typed.clinic(self) -> Clinic {
-  model_retiming.without_clashes(if @is_busy { @busy.whole() } else { @busy.clinic })
-}
-
-fn Typed.lines(self) -> List<Text> {
-  plain = @clinic().text()
-  var lines = List<Text>()
-  for number, line in plain.lines().sorted_by(line => not line.starts_with("slot")) {
-    lines.push("{if @styles[number].is_indented { " \t" } else { "" }}{line} #{number}")
-  }
-
-  lines
-}
-
-fn Typed.text(self, lines: [Text]) -> Text {
-  var text = if @has_mark { "\u{FEFF}" } else { "" }
-  for number, line in lines {
-    style = @styles[number]
-    text.add(line + endings[style.ending].repeat(if style.has_blank_line_after { 2 } else { 1 }))
-  }
-
-  text
-}
-
-// Edits the lines by hand, as the model's times call for.
-fn Typed.edited_lines(self) -> List<Text> {
-  clinic = @clinic()
-  var lines = @lines(), seen = List<(Int, Int)>()
-  slots = model_retiming.slots_of(clinic)
-  numbers = List.filled_by(slots.size, at => at).sorted_by(at => lines[at].trim()[..10])
-  for at, change in model_retiming.retimed(clinic) {
-    edit line = lines[numbers[at]]
-    if change is some(now) {
-      line = line.replace(clinic.clock(slots[at].time), clinic.clock(now.time))
-      seen.push((now.time, numbers[at]))
-    } else {
-      line = "# left out: {line}"
-    }
-  }
-
-  // Reading goes by time and then by line, and has to meet the slots in their old order.
-  var traded = copy lines
-  for order, place in seen.sorted() { traded[place.1] = lines[seen[order].1] }
-  traded
 }
 
 test "every byte of a rewritten template is as the model's times call for" (typed: Typed) {
