@@ -23,6 +23,7 @@ None.
 12. A re-timed sheet has every fixed slot, at its own time.
 13. A fixed slot is never suggested as the gap.
 14. `Break late` is the highest Wait of any break in the report on that row's sheet.
+15. `--rewrite` names every slot that it leaves out, and no other.
 
 ## Other rules
 - Patients who come are on time, the clinician is ready at the session's start, and no visit's length
@@ -46,6 +47,7 @@ None.
   numbered.
 - `--rewrite` keeps a byte-order mark at the start of the file, and each line ending in its place, when
   lines are traded or left out. Unlike the tables, it prints any control characters as they were written.
+- `--rewrite` names the slots that it leaves out before it prints the sheet, and so even if that's lost.
 - Giving more than one of `--waits`, `--retime` and `--rewrite` is refused before the template is read.
 - Figures are rounded to one decimal place, with a half rounded up, so a column may not add up to its
   total. A chance that would round to 0.0% or 100.0% without being so prints as <0.1% or >99.9%.

@@ -172,6 +172,11 @@ slot 09:20 long
 slot 09:50 short
 ```
 
+Each slot that's left out is also named on standard error, in the order that they'd be seen. The command
+still exits with 0.
+
+    waiting-odds: line 8: the slot at 09:20 was left out
+
 Slots that now share a time trade lines among themselves, comments included, where that's needed to keep
 their order. A fixed slot's line keeps its word, and may be traded too. All else stays exactly as written,
 and `--exact` makes no difference.
@@ -238,6 +243,7 @@ Only tested:
 - That re-timing is refused only if the fixed slots alone put one over the limit, and which one it names.
 - That `--retime` prints each time and figure in its own place, that `--rewrite` writes those times and
   changes nothing else, and that the report on what it writes has the figures given for now.
+- That `--rewrite` names every slot that it leaves out, and no other.
 - Reading each line, including the word `fixed`, and that a good template is accepted with none of its
   lines dropped.
 - The messages, the exit codes, and that only what's certain or impossible prints as 100.0% or 0.0%.

@@ -41,25 +41,34 @@ fn main() -> u8 {
     return report_error(invalid_template_code, explain(e))
   }
 
-  io.with_stdout(add => add(output)) catch e {
+  // These come first, so that they're printed even if the output's reader stops early.
+  for notice in output.notices { io.print_error("waiting-odds: {notice}") }
+  io.with_stdout(add => add(output.text)) catch e {
     return report_error(lost_output_code, "the output is incomplete: {e}")
   }
 
   0
 }
 
-fn write_output(text: Str, options: Options) -> Text {
+// The text is for standard output, and each notice is a line for standard error.
+data Output { text: Text, notices: List<Text> = [] }
+
+fn write_output(text: Str, options: Options) -> Output {
   template = template_file.parse(text)
   notation: Notation = if options.exact { :exact } else { :rounded }
   if options.waits {
-    report.write_waits(template, notation)
+    Output { text: report.write_waits(template, notation) }
   } else if options.retime {
-    report.write_retimed(template, notation) catch slot { fail refusal(slot, text) }
+    tables = report.write_retimed(template, notation) catch slot { fail refusal(slot, text) }
+    Output { text: tables }
   } else if options.rewrite {
     retiming = Retiming.of(template) catch slot { fail refusal(slot, text) }
-    rewrite.write(text, retiming)
+    Output {
+      text: rewrite.write(text, retiming),
+      notices: rewrite.left_out_notices(text, retiming),
+    }
   } else {
-    report.write(template, notation)
+    Output { text: report.write(template, notation) }
   }
 }
 

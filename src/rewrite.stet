@@ -34,6 +34,19 @@ pub fn write(text: Str, retiming: Retiming) -> Text {
   replace_lines(text, old_lines, lines)
 }
 
+// A message for each slot that `write` turns into a comment, in the order that they'd be seen.
+pub fn left_out_notices(text: Str, retiming: Retiming) -> List<Text> {
+  positions = template_file.slot_lines(text)
+  var notices = List<Text>()
+  for number, slot in retiming.slots() {
+    if slot.now is not none { continue }
+    time = clock_text(slot.was.entry.time)
+    notices.push("line {positions[number] + 1}: the slot at {time} was left out")
+  }
+
+  notices
+}
+
 fn with_time(line: Str, time: TimeOfDay) -> Text {
   old_time = line.words().get(1) else panic("a slot's time is its second word")
   (before, some(after)) = line.cut_text(old_time) else panic("a line holds its own words")
