@@ -606,6 +606,20 @@ test "a word other than fixed after a slot's visit type is a mistake" with scena
   with_tool(() => expect run_command("", input: input) == CommandResult { exit_code: 1, stderr })
 }
 
+test "a vertical tab or a form feed is a mistake, even in a comment" with scenarios {
+  (lines, name) = each(
+    ("# cancelled:\u{b}slot 9:00 a\n", "vertical tab"),
+    ("slot 9:00 a\u{c}\nslot 9:10 a\n", "form feed"),
+    ("\u{c}\nslot 9:00\n", "form feed"),
+  )
+  input = "session 09:00-10:00\nlong-wait 10\nlimit 0%\nvisit a 10\n{lines}"
+  stderr = "waiting-odds: line 5: there's a {name} here, so remove it or start a new line\n"
+  option = each("", "--waits", "--retime", "--rewrite")
+  with_tool(
+    () => expect run_command(option, input: input) == CommandResult { exit_code: 1, stderr }
+  )
+}
+
 test "a missing file or an unknown option exits with 2" with scenarios {
   with_tool(() => {
     expect run_command("x")
