@@ -2,9 +2,9 @@
 import ./model { Clinic }
 import ./model_retiming { BusyClinic }
 
-const endings = ["\n", "\r\n", "\r", "\u{b}", "\u{c}", "\u{85}", "\u{2028}", "\u{2029}"]
+const endings = ["\n", "\r\n", "\r", "\u{85}", "\u{2028}", "\u{2029}"]
 
-type Ending = Int where 0 <= it < 8
+type Ending = Int where 0 <= it < 6
 data LineStyle { is_indented: Bool, has_blank_line_after: Bool, ending: Ending }
 
 // A clinic as the desk might type it. Its slots come first, in no order, and each line has its

@@ -44,13 +44,11 @@ test "a comment doesn't swallow a slot that follows a lone CR or a pasted line b
   expect entries_in("{settings}slot 8:00 a # first{ending}slot 8:05 b\n") == "08:00 a, 08:05 b"
 }
 
-// These are the line endings of the Unicode Standard.
+// These are the line endings of the Unicode Standard, less the two that are refused.
 table Ending          | text: Str {
   lf                  | "\n"
   cr_lf               | "\r\n"
   cr                  | "\r"
-  vertical_tab        | "\u{b}"
-  form_feed           | "\u{c}"
   next_line           | "\u{85}"
   line_separator      | "\u{2028}"
   paragraph_separator | "\u{2029}"
@@ -76,6 +74,33 @@ test "every line is read and counted, whatever its comment and its ending" (
 
   expect parse(text) == parse(plain)
   expect mistake_in("{text}grid") == "9: expected a line like: grid 5"
+}
+
+test "a vertical tab or a form feed anywhere is refused, with its line" (
+  endings: [Ending; 8],
+  line_choice: u8,
+  column_choice: u8,
+) {
+  (character, name) = each(("\u{b}", "vertical tab"), ("\u{c}", "form feed"))
+  plain = "{settings} \n# slot 8:00 b\nslot 8:00 a # first\n"
+  chosen = Int(line_choice) % endings.size
+  var text = ""
+  for index, line in plain.lines() {
+    column = Int(column_choice) % (line.size + 1)
+    inserted = if index == chosen { character } else { "" }
+    text.add("{line[..column]}{inserted}{line[column..]}{endings[index].text}")
+  }
+
+  expect mistake_in(text).starts_with("{chosen + 1}: there's a {name} here")
+}
+
+test "nothing but a line ending lets a slot out of a comment" {
+  // This covers the control characters, and Unicode's spaces and separators.
+  for code in u32(0)..=0x3000 {
+    character = "{Char.of(code) else panic("that's a character")}"
+    booked = entries_in("{settings}# canceled:{character}slot 9:00 a") catch _ { "" }
+    expect booked.is_empty() != Ending.all.any(ending => ending.text == character)
+  }
 }
 
 test "a setting is given exactly once" {
