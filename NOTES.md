@@ -52,7 +52,7 @@ None.
 - Figures are rounded to one decimal place, with a half rounded up, so a column may not add up to its
   total. A chance that would round to 0.0% or 100.0% without being so prints as <0.1% or >99.9%.
   So does the total of a visit's chances when it's refused, or as >100% if it's just too high.
-- A line, and so a comment, ends at any of Unicode's line endings, such as a lone CR or U+2028.
+- A line, and so a comment, ends at LF, CR LF, a lone CR, U+0085, U+2028 or U+2029.
 - A session can't pass midnight, and a visit's length is from 1 to 1,440 minutes.
 - A slot outside the session or during a break is refused, and so is a break that leaves the session or
   overlaps another. Only one mistake is reported in a run.

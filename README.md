@@ -67,6 +67,9 @@ starts a comment. [examples/morning.txt](examples/morning.txt) is a whole one.
 
 A chance is a percentage, such as `12.5%`, or a fraction, such as `1/3`.
 
+A template can't have a vertical tab or a form feed anywhere, even in a comment, since there's no telling
+whether it was meant to end a line. Either is refused like any other mistake, by its name and its line.
+
 ## Reading the report
 Every figure is in minutes, unless it's a percentage.
 

@@ -27,6 +27,10 @@ table Keyword | word: Str   | example: Str {
 
 // Returns none for a line that's blank, or only a comment.
 pub fn parse(line: Str) -> Statement? {
+  if line.chars.filter_map(unclear_ending).first() is some(name) {
+    fail Mistake { message: "there's a {name} here, so remove it or start a new line" }
+  }
+
   words = line.cut('#').0.words().list()
   first = try words.first()
   keyword = Keyword.all.first_where(each => each.word == first) else {
@@ -45,6 +49,13 @@ pub fn parse(line: Str) -> Statement? {
     (:on_break, [period]) => :on_break(parse_period(period))
     else => fail Mistake { message: "expected a line like: {keyword.example}" }
   }
+}
+
+// There's no telling whether these were meant to end a line, and so a comment.
+table unclear_ending(c: Char) -> Str? {
+  '\u{b}' => "vertical tab"
+  '\u{c}' => "form feed"
+  else    => none
 }
 
 fn parse_visit_type(name: Str, words: [Str]) -> VisitType {

@@ -50,9 +50,7 @@ pub fn split_lines(text: Str) -> List<Str> {
   text.trim_prefix("\u{FEFF}").lines().flat_map(line => unicode.split_where(line, ends_line))
 }
 
-fn ends_line(c: Char) -> Bool {
-  c is '\r' | '\u{b}' | '\u{c}' | '\u{85}' | '\u{2028}' | '\u{2029}'
-}
+fn ends_line(c: Char) -> Bool { c is '\r' | '\u{85}' | '\u{2028}' | '\u{2029}' }
 
 // Returns the template without its slots and breaks.
 fn read_settings(lines: [Line]) -> Template {
