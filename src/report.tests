@@ -1,3 +1,4 @@
+import tasks
 import ./desk
 import ./model
 import ./model_report { Printer }
@@ -134,4 +135,25 @@ test "every word and figure of a re-timed sheet matches the model's" (
   template = template_file.parse(printer.clinic.text())
   notation: Notation = if is_exact { :exact } else { :rounded }
   expect without_padding(write_retimed(template, notation)) == printer.retimed()
+}
+
+type RareLength = Int where 60 <= it <= 1440
+type Spacing = Int where 0 <= it <= 2
+
+// Time follows memory here, and memory is the same on every machine.
+test "however long a rare visit is, a one-hour session needs little memory" (
+  length: RareLength,
+  spacing: Spacing,
+  has_loose_limit: Bool,
+  is_retimed: Bool,
+) {
+  var text = "session 8:00-9:00\nlong-wait 5\nlimit {if has_loose_limit { 100 } else { 10 }}%\n"
+  text.add("visit jab 1=30% 2=50% 4=19.9% {length}=0.1% no-show 10%\n")
+  for slot in 0..24 { text.add("slot {clock_text(8 * 60 + slot * spacing)} jab\n") }
+  template = template_file.parse(text)
+  output = tasks.isolated(limits: tasks.Limits { memory: 8 << 20 }, () => {
+    if is_retimed { write_retimed(template, :rounded) } else { write(template, :rounded) }
+  })
+
+  expect output.contains("Worst slot")
 }
