@@ -50,6 +50,7 @@ data Trial { extra: Change, added_delay: Fraction }
 pub spec fn is_safe_extra(extra: Change, current: Forecast, limit: Limit) -> Bool {
   turns = extra.forecast.turns
   extra.forecast.session == current.session
+    and extra.forecast.horizon == current.horizon
     and extra.at < turns.size == current.turns.size + 1
     and turns[extra.at].entry == extra.entry
     and every i, turn in current.turns {
@@ -173,6 +174,7 @@ pub spec fn is_one_slot_less(gap: Change, current: Forecast) -> Bool {
     and gap.entry == current.turns[gap.at].entry
     and gap.entry.activity is :visit(_)
     and gap.forecast.session == current.session
+    and gap.forecast.horizon == current.horizon
     and gap.forecast.turns.size == current.turns.size - 1
     and every i, turn in gap.forecast.turns {
       turn.entry == current.turns[if i < gap.at { i } else { i + 1 }].entry
@@ -188,7 +190,8 @@ pub proof fn gap_matches_edited_template(
   after: Forecast,
 ) {
   require before.covers(template.entries), is_one_slot_less(gap, before)
-  require after.session == before.session, after.covers(template.entries.without(gap.at))
+  require after.session == before.session, after.horizon == before.horizon
+  require after.covers(template.entries.without(gap.at))
   claim gap.forecast == after
 
   same_entries_same_forecast(gap.forecast, after)

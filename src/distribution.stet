@@ -1,6 +1,7 @@
 // The exact chances of a whole number of minutes, such as a visit's length or a backlog.
 import big { Nat }
 import ./fraction { Chance, Fraction, divide_exactly }
+import ./weights { Weights }
 
 // The chance of `m` minutes is `weights[m]` out of `total`. With one denominator for them all, no
 // step has to reduce a fraction.
@@ -151,6 +152,22 @@ pub fn Distribution.or_zero(self, chance: Chance) -> Distribution {
   Distribution { weights, total: chance.denominator.mul(@total) }
 }
 
+// Returns a distribution in which all of the outcomes above `reach` count as one minute above it.
+pub fn Distribution.lumped_above(take self, reach: Size) -> Distribution {
+  claim result.total.value() == (old @total).value()
+  claim every minutes: Int {
+    if minutes <= reach { result.weight_at(minutes) == (old self).weight_at(minutes) }
+  }
+
+  if @weights.size - 1 <= reach { return self }
+  var weights = take @weights
+  beyond = add_up(weights[reach + 1..])
+  weights.truncate(reach + 1)
+  weights.push(beyond)
+  weights.shrink_to_fit()
+  Distribution { weights, total: @total }
+}
+
 // Lists the minutes that can happen, from the fewest to the most.
 pub fn Distribution.outcomes(self) -> List<Outcome> {
   var outcomes = List<Outcome>()
@@ -234,4 +251,52 @@ fn add_scaled(edit sums: List<Nat>, weights: [Nat], shift: Size, factor: Nat) {
   }
 }
 
-fn times(weight: Nat, minutes: Size) -> Nat { weight.mul(Nat.from_u64(u64(minutes))) }
+pub fn times(weight: Nat, minutes: Size) -> Nat { weight.mul(Nat.from_u64(u64(minutes))) }
+
+// The same chances, in the form that the claims about a wait or a backlog use.
+pub spec fn Distribution.whole(self) -> Weights {
+  Weights { by_minute: @weights.map(weight => weight.value()) }
+}
+
+// Both have the same chance of each number of minutes, up to `reach`.
+pub spec fn Distribution.agrees_with(self, whole: Weights, reach: Int) -> Bool {
+  @total.value() == whole.total() and @starts_like(whole, reach)
+}
+
+pub spec fn Distribution.starts_like(self, whole: Weights, reach: Int) -> Bool {
+  every minutes: Int {
+    if minutes <= reach { @weight_at(minutes) == whole.weight_at(minutes) }
+  }
+}
+
+// Each of these sums is the same for two distributions that are alike as far as it goes.
+pub proof fn same_weight_up_to(near: Distribution, whole: Weights, last: Int) {
+  require near.starts_like(whole, last)
+  claim near.weight_up_to(last) == whole.weight_up_to(last)
+
+  if last >= 0 { same_weight_up_to(near, whole, last - 1) }
+}
+
+pub proof fn same_minutes(near: Distribution, whole: Weights, mark: Int, last: Int) {
+  require near.starts_like(whole, last), last >= -1
+
+  spec counted = range_list(0, min(last + 1, near.weights.size))
+  claim counted.sum(m => near.weight_at(m) * max(m - mark, 0)) == whole.above_up_to(mark, last)
+  claim counted.sum(m => near.weight_at(m) * (mark - m)) == whole.below_up_to(mark, last)
+
+  if last >= 0 { same_minutes(near, whole, mark, last - 1) }
+}
+
+pub proof fn same_pairs(
+  near: Distribution,
+  whole: Weights,
+  other: Distribution,
+  last: Int,
+  minutes: Int,
+) {
+  require near.starts_like(whole, minutes)
+  claim pairs_adding_to(near.weights, other.weights, last + 1, minutes)
+    == whole.pairs_up_to(other.whole(), last, minutes)
+
+  if last >= 0 { same_pairs(near, whole, other, last - 1, minutes) }
+}

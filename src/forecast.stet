@@ -1,20 +1,22 @@
 // Carries the exact distribution of backlog from each slot or break to the next.
-import ./distribution { Distribution, weight_of_sum }
+import ./abridged { Abridged }
+import ./distribution { Distribution }
 import ./fraction { Fraction }
 import ./template { Entry, Limit, Period, Template, TimeOfDay }
+import ./weights { after_minus_up_to }
 
 // How one slot or break may go. Its minutes count from the entry's own time.
 pub type Turn {
   pub readonly entry: Entry,
-  pub readonly wait: Distribution,  // until the clinician can start it
+  pub readonly wait: Abridged,  // until the clinician can start it
   pub readonly duration: Distribution,
-  pub readonly backlog: Distribution,  // until the clinician has finished it
+  pub readonly backlog: Abridged,  // until the clinician has finished it
 }
   // It ends after its wait and then its own duration, in which a no-show takes no time.
   claim @entry.has_duration(@duration)
-  claim @backlog.total.value() == @wait.total.value() * @duration.total.value()
+  claim @backlog.whole.total() == @wait.whole.total() * @duration.total.value()
   claim every minutes: Int {
-    @backlog.weight_at(minutes) == weight_of_sum(@wait, @duration, minutes)
+    @backlog.whole.weight_at(minutes) == @wait.whole.weight_of_sum(@duration.whole(), minutes)
   }
 
   // Nothing but its entry and its wait goes into it.
@@ -22,9 +24,15 @@ pub type Turn {
 
 // The turns are frozen so that forecasts of similar templates can share the ones that they agree
 // on.
-pub type Forecast { pub readonly session: Period, pub readonly turns: List<Frozen<Turn>> }
+pub type Forecast {
+  pub readonly session: Period,
+  pub readonly horizon: Size,  // each wait and backlog reaches this time, in minutes since midnight
+  pub readonly turns: List<Frozen<Turn>>,
+}
   // The first turn starts on time, and each of the others as soon as it can.
-  claim if @turns.first() is some(first) { first.wait.weight_at(0) == first.wait.total.value() }
+  claim if @turns.first() is some(first) {
+    first.wait.whole.weight_at(0) == first.wait.whole.total()
+  }
   claim every i in 1..@turns.size { follows(@turns[i], @turns[i - 1]) }
 
   // They're in order of time.
@@ -33,18 +41,23 @@ pub type Forecast { pub readonly session: Period, pub readonly turns: List<Froze
   }
 
   // Each wait is the one that would be worked out afresh, even in a turn that's shared.
-  claim if @turns.first() is some(first) { first.wait == Distribution.certain(0) }
+  claim if @turns.first() is some(first) {
+    first.wait == Abridged.zero(@horizon - first.entry.time)
+  }
   claim every i in 1..@turns.size {
     @turns[i].wait == @turns[i - 1].wait_at(@turns[i].entry.time)
   }
 
 // The chances of having started and of having finished by a time of day, each out of its total.
-pub spec fn Turn.started_by(self, time: Int) -> Int { @wait.weight_up_to(time - @entry.time) }
-pub spec fn Turn.finished_by(self, time: Int) -> Int { @backlog.weight_up_to(time - @entry.time) }
+pub spec fn Turn.started_by(self, time: Int) -> Int { @wait.whole.weight_up_to(time - @entry.time) }
+
+pub spec fn Turn.finished_by(self, time: Int) -> Int {
+  @backlog.whole.weight_up_to(time - @entry.time)
+}
 
 // A turn has started exactly when its own time has come and the previous turn is over.
 pub spec fn follows(turn: Turn, previous: Turn) -> Bool {
-  turn.wait.total.value() == previous.backlog.total.value() and every time: Int {
+  turn.wait.whole.total() == previous.backlog.whole.total() and every time: Int {
     turn.started_by(time) == if time < turn.entry.time { 0 } else { previous.finished_by(time) }
   }
 }
@@ -56,21 +69,44 @@ pub proof fn no_early_or_overlapping_start(forecast: Forecast, at: Int, time: In
   claim if at > 0 {
     forecast.turns[at].started_by(time) <= forecast.turns[at - 1].finished_by(time)
   }
+
+  if at > 0 {
+    (turn, previous) = (forecast.turns[at], forecast.turns[at - 1])
+    elapsed = turn.entry.time - previous.entry.time
+    after_minus_up_to(previous.backlog.whole, elapsed, time - turn.entry.time)
+  }
 }
 
-// A forecast, and so every figure from it, depends only on its session and its entries.
+// A forecast, and so every figure from it, depends only on its session, horizon and entries.
 pub proof fn same_entries_same_forecast(a: Forecast, b: Forecast) {
-  require a.session == b.session, a.turns.size == b.turns.size
+  require a.session == b.session, a.horizon == b.horizon, a.turns.size == b.turns.size
   require every i, turn in a.turns { turn.entry == b.turns[i].entry }
   claim a == b
 
   prove every i in 0..a.turns.size { a.turns[i] == b.turns[i] }
 }
 
+// A turn that ends after this forecast's horizon leaves no idle time, and makes every later wait a
+// long one, wherever the slots are moved to. So each figure needs only the mean from there on.
 pub fn Forecast.of(template: Template) -> Forecast {
   claim result.session == template.session and result.covers(template.entries)
+  claim result.horizon == template.session.end + template.limit.long_wait
 
-  var forecast = Forecast { session: template.session, turns: [] }
+  Forecast.up_to(template, template.session.end + template.limit.long_wait)
+}
+
+// Returns a forecast that can list every possible wait, and so may take far more time and memory.
+pub fn Forecast.in_full(template: Template) -> Forecast {
+  claim result.session == template.session and result.covers(template.entries)
+
+  Forecast.up_to(template, Size.max_items())
+}
+
+fn Forecast.up_to(template: Template, horizon: Size) -> Forecast {
+  claim result.session == template.session and result.covers(template.entries)
+  claim result.horizon == horizon
+
+  var forecast = Forecast { session: template.session, horizon, turns: [] }
   for entry in template.entries { forecast.push(entry) }
   forecast
 }
@@ -82,13 +118,14 @@ pub spec fn Forecast.covers(self, entries: [Entry]) -> Bool {
 
 // Returns the forecast for just the first `count` entries, which later ones don't affect.
 pub fn Forecast.first(self, count: Size) -> Forecast {
-  Forecast { session: @session, turns: copy @turns[..count] }
+  Forecast { session: @session, horizon: @horizon, turns: copy @turns[..count] }
 }
 
 // Returns the forecast for all of the entries but the one at this position.
 pub fn Forecast.without(self, at: Size) -> Forecast {
   require at < @turns.size
-  claim result.session == @session and result.turns.size == @turns.size - 1
+  claim result.session == @session and result.horizon == @horizon
+  claim result.turns.size == @turns.size - 1
   claim every i, turn in result.turns {
     turn.entry == @turns[if i < at { i } else { i + 1 }].entry
   }
@@ -102,12 +139,12 @@ pub fn Forecast.without(self, at: Size) -> Forecast {
 pub fn Forecast.push(edit self, entry: Entry) {
   claim @turns.size == (old @turns).size + 1 and @turns[@turns.size - 1].entry == entry
   claim every i, turn in old @turns { identical(@turns[i], turn) }
-  claim @session == old @session
+  claim @session == old @session and @horizon == old @horizon
 
   wait = if @turns.last() is some(previous) {
     previous.wait_at(entry.time)
   } else {
-    Distribution.certain(0)
+    Abridged.zero(@horizon - entry.time)
   }
 
   duration = entry.duration()
@@ -127,7 +164,7 @@ pub fn Forecast.has_room_at(self, time: TimeOfDay, limit: Limit) -> Bool {
 // The chance that the last turn ends more than a long wait after this time is within the limit.
 pub spec fn Forecast.has_room(self, time: Int, limit: Limit) -> Bool {
   last = @turns.last() else return true
-  total = last.backlog.total.value()
+  total = last.backlog.whole.total()
   (total - last.finished_by(time + limit.long_wait)) * limit.chance.denominator.value()
     <= limit.chance.numerator.value() * total
 }
@@ -135,7 +172,7 @@ pub spec fn Forecast.has_room(self, time: Int, limit: Limit) -> Bool {
 // Returns the chance of a long wait for a patient who comes.
 pub fn Turn.long_wait_chance(self, limit: Limit) -> Fraction {
   claim result.numerator.value() == @long_waits(limit.long_wait)
-  claim result.denominator.value() == @wait.total.value()
+  claim result.denominator.value() == @wait.whole.total()
 
   @wait.chance_above(limit.long_wait)
 }
@@ -151,14 +188,14 @@ pub spec fn Turn.keeps(self, limit: Limit) -> Bool { @risks_at_most(limit.long_w
 
 // The chance of a wait of more than `long_wait` minutes, out of the wait's total.
 pub spec fn Turn.long_waits(self, long_wait: Int) -> Int {
-  @wait.total.value() - @wait.weight_up_to(long_wait)
+  @wait.whole.total() - @wait.whole.weight_up_to(long_wait)
 }
 
 // It's a break, or its chance of a wait of more than `long_wait` minutes is at most `chance`.
 pub spec fn Turn.risks_at_most(self, long_wait: Int, chance: Fraction) -> Bool {
   @entry.activity is :on_break(_)
     or @long_waits(long_wait) * chance.denominator.value()
-      <= chance.numerator.value() * @wait.total.value()
+      <= chance.numerator.value() * @wait.whole.total()
 }
 
 // Returns the minutes from the session's start to its first slot or break.
@@ -203,7 +240,7 @@ pub fn Forecast.worst_chance(self, limit: Limit) -> Fraction {
   claim result.is_zero() or any turn in @turns {
     turn.entry.activity is :visit(_)
       and result.numerator.value() == turn.long_waits(limit.long_wait)
-      and result.denominator.value() == turn.wait.total.value()
+      and result.denominator.value() == turn.wait.whole.total()
   }
 
   var worst = Fraction.whole(0)
@@ -224,8 +261,8 @@ pub fn Forecast.break_late(self) -> Fraction? {
   claim if result is some(late) {
     any turn in @turns {
       turn.entry.activity is :on_break(_)
-        and late.numerator.value() == turn.wait.minutes_above(0)
-        and late.denominator.value() == turn.wait.total.value()
+        and late.numerator.value() == turn.wait.whole.minutes_above(0)
+        and late.denominator.value() == turn.wait.whole.total()
     }
   }
 
@@ -242,8 +279,8 @@ pub fn Forecast.break_late(self) -> Fraction? {
 
 // Its expected wait is no more than this many minutes.
 pub spec fn Turn.waits_at_most(self, minutes: Fraction) -> Bool {
-  @wait.minutes_above(0) * minutes.denominator.value()
-    <= minutes.numerator.value() * @wait.total.value()
+  @wait.whole.minutes_above(0) * minutes.denominator.value()
+    <= minutes.numerator.value() * @wait.whole.total()
 }
 
 // Returns the expected minutes that this turn keeps a patient waiting. A no-show doesn't wait.
@@ -262,7 +299,7 @@ pub fn Forecast.total_wait(self) -> Fraction {
 }
 
 // Returns the wait of whatever follows this turn, if it's booked for `time`.
-fn Turn.wait_at(self, time: TimeOfDay) -> Distribution { @backlog.minus(@minutes_until(time)) }
+fn Turn.wait_at(self, time: TimeOfDay) -> Abridged { @backlog.minus(@minutes_until(time)) }
 
 fn Turn.minutes_until(self, time: TimeOfDay) -> Size {
   require @entry.time <= time

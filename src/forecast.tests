@@ -6,7 +6,7 @@ const settings = "session 8:00-9:00\nlong-wait 5\nlimit 25%\n"
 fn forecast_of(lines: Str) -> Forecast { Forecast.of(template_file.parse(settings + lines)) }
 
 fn waits(lines: Str) -> List<Text> {
-  forecast_of(lines).turns.map(turn => {
+  Forecast.in_full(template_file.parse(settings + lines)).turns.map(turn => {
     turn.wait.outcomes().map(each => "{each.minutes}={each.chance.exact_text()}").join(" ")
   })
 }
@@ -48,12 +48,13 @@ test "chances stay exact far beyond a machine's numbers" {
 
 test "every figure matches a model that plays out each possible day" (clinic: model.Clinic) {
   template = template_file.parse(clinic.text())
-  forecast = Forecast.of(template)
+  full = Forecast.in_full(template)
+  forecast = each(Forecast.of(template), full)
   odds = clinic.play(clinic.bookings())
   expect forecast.turns.size == odds.turns.size
   for at, expected in odds.turns {
     turn = forecast.turns[at]
-    expect turn.wait.outcomes().map(each => (Int(each.minutes), each.chance.exact_text()))
+    expect full.turns[at].wait.outcomes().map(each => (Int(each.minutes), each.chance.exact_text()))
       == expected.waits.keys().sorted().map(wait => (wait, model.exact_text(expected.waits[wait])))
     expect turn.long_wait_chance(template.limit).exact_text()
       == model.exact_text(expected.long_wait)

@@ -21,7 +21,7 @@ pub fn write(template: Template, notation: Notation) -> Text {
 
 // Lists every wait that each slot can have, with its chance.
 pub fn write_waits(template: Template, notation: Notation) -> Text {
-  forecast = Forecast.of(template)
+  forecast = Forecast.in_full(template)
   var rows: List<List<Text>> = [["Time", "Visit", "Wait", "Chance"]]
   for at, turn in forecast.turns {
     if not turn.entry.is_slot() { continue }
