@@ -78,7 +78,6 @@ pub proof fn above_from_mean(whole: Weights, mark: Size) {
   last = max(whole.most(), mark)
   above_from_mean_up_to(whole, mark, last)
   none_past_most(whole, mark, last)
-  none_past_most(whole, 0, last)
 }
 
 proof fn above_from_mean_up_to(whole: Weights, mark: Size, last: Int) {
@@ -101,7 +100,6 @@ pub proof fn after_minus(whole: Weights, elapsed: Size) {
   }
 
   after_minus_up_to(whole, elapsed, left.most())
-  none_past_most(whole, elapsed, left.most() + elapsed)
 }
 
 pub proof fn after_minus_up_to(whole: Weights, elapsed: Size, last: Int) {
