@@ -44,10 +44,29 @@ It exits with 1 for a mistake in the template or fixed slots that rule out re-ti
 option or a file that can't be read, and 3 if output was lost. A closed pipe ends it quietly with 141.
 Giving more than one of `--waits`, `--retime` and `--rewrite` counts as a wrong option.
 
-No template is refused for its size, but **hundreds of slots can take a great deal of time and memory.**
-The report on 40 slots takes seconds at most, on 240 two-minute slots about 20 seconds, and on 500
-day-long visits it uses up over 20 GB. Re-timing 50 slots takes about a second, or ten if each visit has
-dozens of lengths, and 240 slots take up to about 20 seconds.
+## How long it takes
+No template is refused for its size, but **a large one can take a great deal of time and memory.** These
+are examples, measured on one machine. They aren't upper bounds.
+
+| Run | Time | Memory |
+|-|-|-|
+| The report on [examples/family_doctor.txt](examples/family_doctor.txt), which has 20 slots | under 0.1 s | under 15 MB |
+| The report on 240 two-minute slots, with visits of 1, 2 or 4 minutes | 2 s | 40 MB |
+| The same, with one visit in a thousand taking an hour | 4 s | 110 MB |
+| That day with `long-wait 1440` in place of 30 | 22 s | 560 MB |
+| `--waits` on that day | 2 s | 1 GB |
+| The report on 40 slots, with eight visit types of 48 lengths each, `grid 1` and `limit 100%` | 20 s | under 15 MB |
+| The report on 500 slots in a 24-hour session, with visits of up to a day | 31 s | 380 MB |
+| Re-timing 240 two-minute slots, with five lengths and `grid 1` | 7 s | 70 MB |
+
+What makes a run slow:
+- **More slots,** above all. Each change that's tried means working out the rest of the day again, and the
+  exact fractions grow with every slot, so twice the slots can take ten times as long, or more.
+- **More lengths** in a visit type, and chances with more digits.
+- **More places to try:** more visit types, a finer grid, or a limit so loose that it rules few out.
+- **A longer session or a larger `long-wait`,** if the backlog can grow that long. Each minute of backlog has
+  its own chance, up to a long wait after the session's end. Past that, the figures need only the exact mean.
+- **Long visits with `--waits`,** however rare, since it lists every possible wait.
 
 ## Writing a template
 A template is one clinician's session, within one day. Its lines may come in any order, and `#`
@@ -200,8 +219,10 @@ Proved, of the forecast:
 - Long wait is the exact chance of a wait of more than the template's minutes, and Worst slot is the
   highest of those in any slot.
 - Break late is the highest expected wait of any break, and there's such a figure just when there's a break.
-- The same session, slots and breaks always give the same forecast. So a suggestion's forecast is the one
-  that a template with that change would have.
+- Lumping together the backlogs that end long after the session changes no chance of a long wait, and no
+  mean. That no figure asks for a minute among those is checked on every run.
+- The same session, `long-wait`, slots and breaks always give the same forecast. So a suggestion's forecast
+  is the one that a template with that change would have.
 
 Proved, of a suggestion if one is made:
 - An extra booking keeps every slot within the limit, including the new one. It's on the grid, within
@@ -247,8 +268,8 @@ Only tested:
 - That `--retime` prints each time and figure in its own place, that `--rewrite` writes those times and
   changes nothing else, and that the report on what it writes has the figures given for now.
 - That `--rewrite` names every slot that it leaves out, and no other.
-- Reading each line, including the word `fixed`, and that a good template is accepted with none of its
-  lines dropped.
+- Reading each line, including the word `fixed`, refusing a vertical tab or a form feed, and that a good
+  template is accepted with none of its lines dropped.
 - The messages, the exit codes, and that only what's certain or impossible prints as 100.0% or 0.0%.
 
 The tests compare every word and figure of the report, `--waits` and `--retime`, rounded and exact, and
@@ -256,4 +277,5 @@ every byte of `--rewrite`, with a model that plays out every possible day, and s
 timing. Its generated clinics open at any time, last 16 minutes and have up to five slots,
 any of them fixed, and three breaks. On generated days of 20 slots, the tests check only that work, idle
 time and overtime add up. One day of 50 slots is re-timed, rewritten and then checked against its report,
-with and without fixed slots.
+with and without fixed slots. The exact report on 240 slots with a rare hour-long visit has to match a known
+checksum within a minute.
