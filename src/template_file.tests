@@ -64,7 +64,7 @@ test "every line is read and counted, whatever its comment and its ending" (
   for index, line in plain.lines() {
     text.add(line)
     if styles[index].comment is some(drawn) {
-      var comment = " #{drawn}"
+      var comment = " #{drawn}".replace("\u{b}", "").replace("\u{c}", "")  // These two are refused.
       for ending in Ending.all { comment = comment.replace(ending.text, "") }
       text.add(comment)
     }
