@@ -53,8 +53,8 @@ are examples, measured on one machine. They aren't upper bounds.
 | The report on [examples/family_doctor.txt](examples/family_doctor.txt), which has 20 slots | under 0.1 s | under 15 MB |
 | The report on 240 two-minute slots, with visits of 1, 2 or 4 minutes | 2 s | 40 MB |
 | The same, with one visit in a thousand taking an hour | 4 s | 110 MB |
-| That day with `long-wait 1440` in place of 30 | 22 s | 560 MB |
 | `--waits` on that day | 2 s | 1 GB |
+| The report on that day, with `long-wait 1440` in place of 30 | 22 s | 560 MB |
 | The report on 40 slots, with eight visit types of 48 lengths each, `grid 1` and `limit 100%` | 20 s | under 15 MB |
 | The report on 500 slots in a 24-hour session, with visits of up to a day | 31 s | 380 MB |
 | Re-timing 240 two-minute slots, with five lengths and `grid 1` | 7 s | 70 MB |
