@@ -1,3 +1,6 @@
+import tasks
+import ./sheets { morning }
+
 const settings = "session 8:00-12:00\nlong-wait 15\nlimit 25%\nvisit a 10\nvisit b 20\n"
 
 fn mistake_in(text: Str) -> Text {
@@ -164,4 +167,15 @@ test "a template is refused just when its bookings clash or leave the session" (
 
   expect (mistake_in(text) == "no mistake") == fits
   if fits { expect parse(text).entries.size == bookings.size }
+}
+
+// Changes one byte of the example, or truncates it there.
+test "a damaged template is read or refused, with no panic or hang" (position: u16, new_byte: u8?) {
+  var input = copy morning
+  index = Int(position) % input.size
+  if new_byte is some(byte) { input[index] = byte } else { input.truncate(index) }
+  _ = tasks.isolated(limits: tasks.Limits { cpu: :total(1s), memory: 1 << 28 }, () => {
+    template = parse(input.utf8_lossy()) catch _ { return 0 }
+    template.entries.size
+  })
 }
