@@ -13,12 +13,21 @@ pub fn with_tool(scene: fn()) {
 }
 
 // The sheet is given once as a file, and once on standard input.
-pub fn expect_output(arguments: Str, sheet: Str, stdout: Str, stderr: Str = "") {
+fn expect_result(arguments: Str, sheet: Str, expected: CommandResult) {
   with_tool(() => {
     write_file("sheet.txt", sheet)
-    expect run_command("{arguments} sheet.txt") == CommandResult { stdout, stderr }
-    expect run_command(arguments, input: sheet) == CommandResult { stdout, stderr }
+    expect run_command("{arguments} sheet.txt") == expected
+    expect run_command(arguments, input: sheet) == expected
   })
+}
+
+pub fn expect_output(arguments: Str, sheet: Str, stdout: Str, stderr: Str = "") {
+  expect_result(arguments, sheet, CommandResult { stdout, stderr })
+}
+
+fn expect_refusal(arguments: Str, sheet: Str, message: Str) {
+  stderr = "waiting-odds: {message}\n"
+  expect_result(arguments, sheet, CommandResult { exit_code: 1, stderr })
 }
 
 test "the example is read from a file or from standard input" with scenarios {
@@ -40,6 +49,23 @@ test "fixed slots that are over the limit by themselves can't be re-timed" with 
     expect run_command("", input: input).stdout.contains("2 slots are over the limit.")
     expect run_command("--waits", input: input).exit_code == 0
   })
+}
+
+test "of two fixed slots that clash, the one that's seen later is named" with scenarios {
+  sheet = """
+    session 09:00-10:00
+    long-wait 10
+    limit 0%
+    visit a 30
+    slot 9:10 a fixed
+    # interpreter
+    slot 9:00 a fixed
+    slot 9:45 a
+
+    """
+  message = "line 5: the sheet can't be re-timed, since the fixed slot at 09:10 "
+    + "is over the limit even with only the fixed slots booked"
+  expect_refusal("--retime", sheet, message)
 }
 
 test "options that each replace the report are refused together, by name" with scenarios {
@@ -73,6 +99,34 @@ test "a mistake in the template exits with 1" with scenarios {
   })
 }
 
+test "a visit whose chances fall short of 100% is refused, with their total" with scenarios {
+  sheet = """
+    session 09:00-10:00
+    long-wait 10
+    limit 0%
+    visit a 10=33.3% 20=33.3% 30=33.3%
+    slot 9:00 a
+
+    """
+  message = "line 4: the lengths' chances total 999/1000 (99.9%), and must total exactly 100%"
+  expect_refusal("", sheet, message)
+}
+
+test "a slot during a break is refused by its own line" with scenarios {
+  sheet = """
+    session 09:00-10:00
+    long-wait 10
+    limit 0%
+    visit a 10
+    slot 9:30 a
+    slot 9:20 a
+    break 9:20-9:30
+
+    """
+  message = "line 6: 09:20 is during a break"
+  expect_refusal("--waits", sheet, message)
+}
+
 test "a word other than fixed after a slot's visit type is a mistake" with scenarios {
   input = overbooked.replace("long # overbooked", "long  pinned # interpreter")
   stderr = "waiting-odds: line 8: expected a line like: slot 08:00 review\n"
@@ -95,8 +149,9 @@ test "a vertical tab or a form feed is a mistake, even in a comment" with scenar
 
 test "a missing file or an unknown option exits with 2" with scenarios {
   with_tool(() => {
-    expect run_command("x")
-      == CommandResult { exit_code: 2, stderr: "waiting-odds: \"x\": no such file or folder\n" }
+    name = each("x", "sheet.txt")
+    stderr = "waiting-odds: \"{name}\": no such file or folder\n"
+    expect run_command(name) == CommandResult { exit_code: 2, stderr }
     expect run_command("--fast").exit_code == 2
     expect run_command("--help").stdout.contains("usage")
   })

@@ -6,6 +6,40 @@ test "--exact prints fractions" with scenarios {
   with_tool(() => expect run_command("--exact morning.txt").stdout.contains("a chance of 3/10."))
 }
 
+test "the report shows an unbooked start, and chances that are nearly 0% or 100%" with scenarios {
+  sheet = """
+    session 09:00-09:40
+    long-wait 1
+    limit 25%
+    visit a 10=99.99% 1010=0.01%
+    visit b 20 no-show 0.01%
+    slot 9:05 a
+    slot 9:15 b
+    slot 9:30 a
+
+    """
+  stdout = """
+    Session 09:00-09:40. A long wait is more than 1 minute. The limit is a chance of 25.0%.
+
+    Time   Visit       Allowed  Takes  Wait  Long wait  Idle  Overtime
+    09:00  (unbooked)                                    5.0
+    09:05  a                10   10.1   0.0       0.0%   0.0       0.1
+    09:15  b                15   20.0   0.1      <0.1%   0.0       0.0
+    09:30  a                10   10.1   5.1     >99.9%   0.0       5.1  over limit
+    Total                                                5.0       5.2
+
+    1 slot is over the limit.
+
+    One change  Best place  Worst slot  Total wait  Idle  Overtime
+    none                        >99.9%         5.2   5.0       5.2
+    extra a     no room
+    extra b     no room
+    gap         09:30 a          <0.1%         0.1  10.0       0.1
+
+    """
+  expect_output("", sheet, stdout)
+}
+
 test "the gap isn't a fixed slot, though that still counts among those at its time" with scenarios {
   sheet = """
     session 09:00-10:00

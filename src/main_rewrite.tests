@@ -74,6 +74,39 @@ test "--rewrite names a slot that's left out on standard error" with scenarios {
   expect_output("--rewrite", "{kept}slot 9:30 a\n", "{kept}# left out: slot 9:30 a\n", stderr)
 }
 
+test "--rewrite names left-out slots in the order that they'd be seen" with scenarios {
+  sheet = """
+    session 09:00-10:00
+    long-wait 10
+    limit 0%
+    visit a 60
+    slot 9:40 a # last
+
+    # early
+    slot 9:20 a
+    slot 9:00 a
+
+    """
+  stdout = """
+    session 09:00-10:00
+    long-wait 10
+    limit 0%
+    visit a 60
+    # left out: slot 9:40 a # last
+
+    # early
+    # left out: slot 9:20 a
+    slot 9:00 a
+
+    """
+  stderr = """
+    waiting-odds: line 8: the slot at 09:20 was left out
+    waiting-odds: line 5: the slot at 09:40 was left out
+
+    """
+  expect_output("--rewrite", sheet, stdout, stderr)
+}
+
 test "--rewrite names every slot that it leaves out, and no other" (typed: Typed) with scenarios {
   stdout = typed.text(typed.edited_lines())
   expect_output("--rewrite", typed.text(typed.lines()), stdout, typed.notices())
