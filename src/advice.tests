@@ -1,10 +1,10 @@
 import ./model
 import ./template { clock_text }
-import ./template_file
+import ./template_file { template_of }
 
 // Returns the best time for an extra booking of the template's first visit type.
 fn extra_time(text: Str) -> Text? {
-  template = template_file.parse(text)
+  template = template_of(text)
   extra =
     try best_extra(Forecast.of(template), template.visit_types[0], template.grid, template.limit)
   clock_text(extra.entry.time)
@@ -61,7 +61,7 @@ test "nothing is suggested while any slot is already over the limit" {
 }
 
 test "the best extra booking matches the model's" (clinic: model.Clinic) {
-  template = template_file.parse(clinic.text())
+  template = template_of(clinic.text())
   for number, visit in template.visit_types {
     extra = best_extra(Forecast.of(template), visit, template.grid, template.limit)
     expect extra.map(change => change.entry.time - clinic.opening) == clinic.best_extra_time(number)
@@ -69,7 +69,7 @@ test "the best extra booking matches the model's" (clinic: model.Clinic) {
 }
 
 fn gap_time(lines: Str) -> Text? {
-  template = template_file.parse("session 8:00-9:00\nlong-wait 5\nlimit 0%\nvisit a 10\n{lines}")
+  template = template_of("session 8:00-9:00\nlong-wait 5\nlimit 0%\nvisit a 10\n{lines}")
   gap = try best_gap(Forecast.of(template), template.limit)
   clock_text(gap.entry.time)
 }
@@ -96,7 +96,7 @@ test "no gap is suggested if nobody can wait and there's no overtime" {
 
 test "the best gap matches the model's" (drawn: model.Clinic) {
   clinic = each(drawn, drawn.with_none_fixed())
-  template = template_file.parse(clinic.text())
+  template = template_of(clinic.text())
   gap = best_gap(Forecast.of(template), template.limit)
   expect gap.map(change => Int(change.at)) == clinic.best_gap_position()
 }

@@ -1,12 +1,12 @@
 import ./model
-import ./template_file
+import ./template_file { template_of }
 
 const settings = "session 8:00-9:00\nlong-wait 5\nlimit 25%\n"
 
-fn forecast_of(lines: Str) -> Forecast { Forecast.of(template_file.parse(settings + lines)) }
+fn forecast_of(lines: Str) -> Forecast { Forecast.of(template_of(settings + lines)) }
 
 fn waits(lines: Str) -> List<Text> {
-  Forecast.in_full(template_file.parse(settings + lines)).turns.map(turn => {
+  Forecast.in_full(template_of(settings + lines)).turns.map(turn => {
     turn.wait.outcomes().map(each => "{each.minutes}={each.chance.exact_text()}").join(" ")
   })
 }
@@ -47,7 +47,7 @@ test "chances stay exact far beyond a machine's numbers" {
 }
 
 test "every figure matches a model that plays out each possible day" (clinic: model.Clinic) {
-  template = template_file.parse(clinic.text())
+  template = template_of(clinic.text())
   full = Forecast.in_full(template)
   forecast = each(Forecast.of(template), full)
   odds = clinic.play(clinic.bookings())
@@ -81,7 +81,7 @@ test "every minute of a full day is work or idle" (is_new: SlotTypes, spacing: S
     text.add("slot {time} {if is_new_visit { "new" } else { "review" }}\n")
   }
 
-  forecast = Forecast.of(template_file.parse(text))
+  forecast = Forecast.of(template_of(text))
   var overtime = Fraction.whole(0)
   for at in 0..forecast.turns.size { overtime = overtime.add(forecast.overtime_in(at)) }
   expect overtime.compare(forecast.overtime()) == 0

@@ -7,7 +7,7 @@ import ./report
 import ./retiming { FixedOverLimit, Retiming }
 import ./rewrite
 import ./template { clock_text }
-import ./template_file { InvalidTemplate }
+import ./template_file { InvalidTemplate, TemplateFile }
 
 // Prints the exact waiting odds for each slot of a clinic's appointment template.
 data Options {
@@ -20,7 +20,7 @@ data Options {
 
 Options is cli.Cli { file as "FILE" }
 
-const invalid_template_code: u8 = 1
+const refused_code: u8 = 1  // for a template that has a mistake, or can't be re-timed
 const unreadable_input_code: u8 = 2
 const lost_output_code: u8 = 3
 
@@ -35,10 +35,13 @@ fn main() -> u8 {
     return report_error(unreadable_input_code, "{e}")
   }
 
-  text =
-    input.utf8() else return report_error(invalid_template_code, "the template isn't UTF-8 text")
-  output = write_output(text, options) catch e {
-    return report_error(invalid_template_code, explain(e))
+  text = input.utf8() else return report_error(refused_code, "the template isn't UTF-8 text")
+  file = template_file.parse(text) catch invalid {
+    return report_error(refused_code, explain_mistake(invalid))
+  }
+
+  output = write_output(file, options) catch clash {
+    return report_error(refused_code, explain_clash(clash, file))
   }
 
   // These come first, so that they're printed even if the output's reader stops early.
@@ -53,30 +56,22 @@ fn main() -> u8 {
 // The text is for standard output, and each notice is a line for standard error.
 data Output { text: Text, notices: List<Text> = [] }
 
-fn write_output(text: Str, options: Options) -> Output {
-  template = template_file.parse(text)
+fn write_output(file: TemplateFile, options: Options) -> Output {
   notation: Notation = if options.exact { :exact } else { :rounded }
-  if options.waits {
-    Output { text: report.write_waits(template, notation) }
-  } else if options.retime {
-    tables = report.write_retimed(template, notation) catch slot { fail refusal(slot, text) }
-    Output { text: tables }
-  } else if options.rewrite {
-    retiming = Retiming.of(template) catch slot { fail refusal(slot, text) }
-    Output {
-      text: rewrite.write(text, retiming),
-      notices: rewrite.left_out_notices(text, retiming),
+  if options.retime or options.rewrite {
+    retiming = Retiming.of(file.template)
+    if options.retime {
+      Output { text: report.write_retimed(file.template, retiming, notation) }
+    } else {
+      Output {
+        text: rewrite.write(file, retiming),
+        notices: rewrite.left_out_notices(file, retiming),
+      }
     }
+  } else if options.waits {
+    Output { text: report.write_waits(file.template, notation) }
   } else {
-    Output { text: report.write(template, notation) }
-  }
-}
-
-fn refusal(slot: FixedOverLimit, text: Str) -> InvalidTemplate {
-  InvalidTemplate {
-    line_number: template_file.slot_lines(text)[slot.number] + 1,
-    message: "the sheet can't be re-timed, since the fixed slot at {clock_text(slot.time)} "
-      + "is over the limit even with only the fixed slots booked",
+    Output { text: report.write(file.template, notation) }
   }
 }
 
@@ -89,12 +84,18 @@ fn Options.outputs(self) -> List<Text> {
   names
 }
 
-fn explain(invalid: InvalidTemplate) -> Text {
+fn explain_mistake(invalid: InvalidTemplate) -> Text {
   if invalid.line_number is some(number) {
     "line {number}: {invalid.message}"
   } else {
     invalid.message
   }
+}
+
+fn explain_clash(clash: FixedOverLimit, file: TemplateFile) -> Text {
+  "line {file.line_number(clash.entry_index)}: the sheet can't be re-timed, "
+    + "since the fixed slot at {clock_text(clash.time)} "
+    + "is over the limit even with only the fixed slots booked"
 }
 
 // Prints the message on standard error, with any control characters escaped, and returns the code.

@@ -35,8 +35,7 @@ pub fn write_waits(template: Template, notation: Notation) -> Text {
 }
 
 // Sets each slot's new time beside its old one, and compares the two sheets.
-pub fn write_retimed(template: Template, notation: Notation) -> Text {
-  retiming = Retiming.of(template)
+pub fn write_retimed(template: Template, retiming: Retiming, notation: Notation) -> Text {
   sections = [
     heading(template, notation),
     moves(retiming, template.limit, notation),

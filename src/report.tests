@@ -3,10 +3,14 @@ import ./desk
 import ./model
 import ./model_report { Printer }
 import ./model_retiming { BusyClinic }
-import ./template_file
+import ./template_file { template_of }
 
 fn report_of(lines: Str, notation: Notation = :rounded) -> Text {
-  write(template_file.parse("session 8:00-8:40\nlong-wait 0\nlimit 25%\n{lines}"), notation)
+  write(template_of("session 8:00-8:40\nlong-wait 0\nlimit 25%\n{lines}"), notation)
+}
+
+fn retimed(template: Template, notation: Notation) -> Text {
+  write_retimed(template, Retiming.of(template), notation)
 }
 
 test "the table has a row for each slot and break, and for an unbooked start" {
@@ -27,7 +31,7 @@ test "the table has a row for each slot and break, and for an unbooked start" {
 test "a visit type's name can't control the terminal" {
   expect not report_of("visit \u{1b}[2J 10\nslot 8:00 \u{1b}[2J").contains("\u{1b}")
   text = "session 8:00-9:00\nlong-wait 0\nlimit 0%\nvisit \u{1b}[2J 10\nslot 8:00 \u{1b}[2J"
-  expect not write_retimed(template_file.parse(text), :rounded).contains("\u{1b}")
+  expect not retimed(template_of(text), :rounded).contains("\u{1b}")
 }
 
 test "each visit type gets a place for an extra booking, or is told that there's none" {
@@ -50,7 +54,7 @@ test "a gap names the slot to leave unbooked" {
 test "a gap says which slot it means, of those that share a time" {
   // Without the first a, no wait is long. Without the second, b still waits ten minutes.
   text = "session 8:00-9:00\nlong-wait 5\nlimit 25%\nvisit a 10\nvisit b 1\n"
-  report = write(template_file.parse("{text}slot 8:00 a\nslot 8:00 b\nslot 8:00 a"), :rounded)
+  report = write(template_of("{text}slot 8:00 a\nslot 8:00 b\nslot 8:00 a"), :rounded)
   expect without_padding(report).has("gap 08:00 a (1 of 3) 0.0% 1.0 49.0 0.0")
 }
 
@@ -62,14 +66,14 @@ test "no gap is needed if not even a fixed slot would help" {
 test "an extra double booking says where it goes among the slots at its time" {
   // If the long visit were seen first, the short one would be over the limit.
   text = "session 8:00-8:15\nlong-wait 5\nlimit 25%\ngrid 15\nvisit long 10\nvisit short 5\n"
-  report = write(template_file.parse("{text}slot 8:00 short"), :rounded)
+  report = write(template_of("{text}slot 8:00 short"), :rounded)
   expect without_padding(report).has("extra long 08:00 (2 of 2) 0.0% 5.0 0.0 0.0")
 }
 
 test "the waits of a double booking are told apart" {
   text = "session 8:00-9:00\nlong-wait 5\nlimit 25%\nvisit a 10\n"
     + "slot 8:00 a\nslot 8:00 a\nslot 8:30 a"
-  expect without_padding(write_waits(template_file.parse(text), :rounded))[1..]
+  expect without_padding(write_waits(template_of(text), :rounded))[1..]
     == ["08:00 a (1 of 2) 0 100.0%", "08:00 a (2 of 2) 10 100.0%", "08:30 a 0 100.0%"]
 }
 
@@ -84,7 +88,7 @@ test "the waiting chances that are printed for each slot total exactly one" (
 ) {
   clinic = if is_crowded { desk.crowded(drawn) } else { drawn }
   var sums = Map<Text, Fraction>()
-  for line in write_waits(template_file.parse(clinic.text()), :exact).lines()[1..] {
+  for line in write_waits(template_of(clinic.text()), :exact).lines()[1..] {
     (slot, _) = desk.split_row(line, 2)
     (_, word) = desk.split_row(line, 1)
     chance = Fraction.parse(if word == "1" { "1/1" } else { word }) else panic("that's a chance")
@@ -102,7 +106,7 @@ test "however the desk follows a suggestion, it gets the figures beside it" (
 ) {
   clinic = if is_crowded { desk.crowded(drawn) } else { drawn }
   printer = Printer { clinic, is_exact: true }
-  for line in write(template_file.parse(clinic.text()), :exact).lines() {
+  for line in write(template_of(clinic.text()), :exact).lines() {
     if not line.starts_with("extra") and not line.starts_with("gap") { continue }
     if ["no room", "not needed", "only fixed slots"].any(end => line.ends_with(end)) { continue }
     (words, figures) = desk.split_row(line, printer.figure_names().size)
@@ -119,7 +123,7 @@ fn without_padding(text: Str) -> List<Text> {
 }
 
 test "every word and figure of the report matches the model's" (printer: Printer) {
-  template = template_file.parse(printer.clinic.text())
+  template = template_of(printer.clinic.text())
   notation: Notation = if printer.is_exact { :exact } else { :rounded }
   expect without_padding(write(template, notation)) == printer.report()
   expect without_padding(write_waits(template, notation)) == printer.waits()
@@ -132,9 +136,9 @@ test "every word and figure of a re-timed sheet matches the model's" (
 ) {
   clinic = model_retiming.without_clashes(if is_busy { busy.whole() } else { busy.clinic })
   printer = Printer { clinic, is_exact }
-  template = template_file.parse(printer.clinic.text())
+  template = template_of(printer.clinic.text())
   notation: Notation = if is_exact { :exact } else { :rounded }
-  expect without_padding(write_retimed(template, notation)) == printer.retimed()
+  expect without_padding(retimed(template, notation)) == printer.retimed()
 }
 
 type RareLength = Int where 60 <= it <= 1440
@@ -150,9 +154,9 @@ test "however long a rare visit is, a one-hour session needs little memory" (
   var text = "session 8:00-9:00\nlong-wait 5\nlimit {if has_loose_limit { 100 } else { 10 }}%\n"
   text.add("visit jab 1=30% 2=50% 4=19.9% {length}=0.1% no-show 10%\n")
   for slot in 0..24 { text.add("slot {clock_text(8 * 60 + slot * spacing)} jab\n") }
-  template = template_file.parse(text)
+  template = template_of(text)
   output = tasks.isolated(limits: tasks.Limits { memory: 8 << 20 }, () => {
-    if is_retimed { write_retimed(template, :rounded) } else { write(template, :rounded) }
+    if is_retimed { retimed(template, :rounded) } else { write(template, :rounded) }
   })
 
   expect output.contains("Worst slot")

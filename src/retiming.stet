@@ -93,8 +93,8 @@ spec fn Retiming.is_followed_by(self, slots: [Size]) -> Bool {
 }
 
 // A fixed slot that's over the limit even with only the fixed slots booked, so that no sheet has
-// them all and is within the limit. `number` is its position among the template's slots.
-pub data FixedOverLimit { number: Size, time: TimeOfDay }
+// them all and is within the limit. `entry_index` is its position in the template's entries.
+pub data FixedOverLimit { entry_index: Size, time: TimeOfDay }
 
 // Decides which slots stay, and then moves each in turn as little as it can.
 pub fn Retiming.of(template: Template) -> Retiming {
@@ -162,8 +162,7 @@ pub fn Retiming.of(template: Template) -> Retiming {
   }
 
   if sheet.first_without_room(sheet.fixed_slots_from(0)) is some(slot) {
-    number = was.turns[..slot].count(turn => turn.entry.is_slot())
-    fail FixedOverLimit { number, time: was.turns[slot].entry.time }
+    fail FixedOverLimit { entry_index: slot, time: was.turns[slot].entry.time }
   }
 
   spec blank = sheet
@@ -180,14 +179,15 @@ pub fn Retiming.of(template: Template) -> Retiming {
 }
 
 // How a slot goes on the old sheet, and on the new one unless it's left out.
-pub data SlotChange { was: Frozen<Turn>, now: Frozen<Turn>? }
+pub data SlotChange { entry_index: Size, was: Frozen<Turn>, now: Frozen<Turn>? }
 
 // Lists all of the template's slots, in their order.
 pub fn Retiming.slots(self) -> List<SlotChange> {
   var slots = List<SlotChange>()
   for at, was in @was.turns {
     if not was.entry.is_slot() { continue }
-    slots.push(SlotChange { was, now: @origins.find(at).map(place => @now.turns[place]) })
+    now = @origins.find(at).map(place => @now.turns[place])
+    slots.push(SlotChange { entry_index: at, was, now })
   }
 
   slots

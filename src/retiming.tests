@@ -1,13 +1,11 @@
 import ./model { Clinic }
 import ./model_retiming { BusyClinic }
 import ./template { clock_text }
-import ./template_file
+import ./template_file { template_of }
 
 // Returns each slot's new time, or none if it's left out.
 fn new_times(text: Str) -> List<Int?> {
-  Retiming.of(template_file.parse(text))
-    .slots()
-    .map(slot => slot.now.map(now => Int(now.entry.time)))
+  Retiming.of(template_of(text)).slots().map(slot => slot.now.map(now => Int(now.entry.time)))
 }
 
 const strict = "session 8:00-9:00\nlong-wait 0\nlimit 0%\nvisit a 10\nvisit long 40\n"
@@ -93,9 +91,9 @@ test "a fixed slot's time is open off the grid too, if the average length fits" 
 test "there's no re-timed sheet if the fixed slots alone put one of them over the limit" {
   expect timed(
     "slot 8:00 a\nslot 8:10 a fixed\nslot 8:19 a fixed\nslot 8:20 a fixed"
-  ) fails FixedOverLimit { number: 2, time: 499 }
+  ) fails FixedOverLimit { entry_index: 2, time: 499 }
   expect timed("slot 8:15 a fixed\nbreak 8:20-8:30\nslot 8:30 a fixed") fails FixedOverLimit {
-    number: 1,
+    entry_index: 2,
     time: 510,
   }
 }
@@ -124,13 +122,15 @@ test "a busy clinic whose fixed slots are mostly off the grid is re-timed as in 
 }
 
 fn refusal_of(text: Str) -> FixedOverLimit? {
-  _ = Retiming.of(template_file.parse(text)) catch FixedOverLimit(slot) { return slot }
+  _ = Retiming.of(template_of(text)) catch FixedOverLimit(slot) { return slot }
   none
 }
 
 test "a clinic is refused just when its fixed slots alone are over the limit" (busy: BusyClinic) {
   clinic = each(busy.whole(), Clinic { ..busy.whole(), fixed: [0, 1, 2, 3, 4] })
-  slots = model_retiming.slots_of(clinic)
-  expect refusal_of(clinic.text()).map(slot => (Int(slot.number), slot.time - clinic.opening))
-    == model_retiming.fixed_over_limit(clinic).map(number => (number, slots[number].time))
+  bookings = clinic.bookings()
+  slot_indexes = List.filled_by(bookings.size, at => Int(at)).filter(at => bookings[at].is_slot())
+  over = model_retiming.fixed_over_limit(clinic).map(number => slot_indexes[number])
+  expect refusal_of(clinic.text()).map(slot => (Int(slot.entry_index), slot.time - clinic.opening))
+    == over.map(entry_index => (entry_index, bookings[entry_index].time))
 }

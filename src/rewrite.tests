@@ -1,8 +1,12 @@
 import ./desk
 import ./model_typed { Typed }
 import ./report
+import ./template_file { template_of }
 
-fn rewritten(text: Str) -> Text { write(text, Retiming.of(template_file.parse(text))) }
+fn rewritten(text: Str) -> Text {
+  file = template_file.parse(text)
+  write(file, Retiming.of(file.template))
+}
 
 const settings = "session 8:00-8:30\nlong-wait 10\nlimit 0%\ngrid 15\nvisit a 5\nvisit long 29\n"
 
@@ -41,9 +45,10 @@ fn figures(output: Str, name: Str, count: Int) -> Text {
 
 test "the report on a rewritten template has the figures for now, and no slot over" (typed: Typed) {
   text = typed.text(typed.lines())
-  retimed = report.write_retimed(template_file.parse(text), :exact)
+  template = template_of(text)
+  retimed = report.write_retimed(template, Retiming.of(template), :exact)
   saved = rewritten(text)
-  checked = report.write(template_file.parse(saved), :exact)
+  checked = report.write(template_of(saved), :exact)
   count = if text.contains("break") { 5 } else { 4 }
   expect figures(checked, "none", count) == figures(retimed, "now", count)
   expect checked.contains("No slot is over the limit.")

@@ -12,25 +12,34 @@ const default_grid: Length = 5
 // There's no line number if the mistake is that a line is missing.
 pub data InvalidTemplate { line_number: Int?, message: Text }
 
+// A template, with the text that it was read from. The line numbers aren't part of the template, so
+// that no figure can depend on them.
+pub type TemplateFile {
+  pub readonly text: Text,
+  pub readonly template: Template,
+  line_numbers: List<Int>,  // for each of the template's entries
+} where line_numbers.size == template.entries.size
+
 data Line { number: Int, statement: Statement }
+data EntryLine { number: Int, entry: Entry }
 
-pub fn parse(text: Str) -> Template {
-  claim if succeeds { breaks_are_clear(result.entries, result.session) }
-
-  lines = parse_lines(text)
-  var template = read_settings(lines)
-  Template { ..template, entries: read_entries(lines, template) }
-}
-
-// Returns the position of each slot's line in `split_lines`, in the order that the slots are seen.
-pub fn slot_lines(text: Str) -> List<Size> {
-  var slots = List<(TimeOfDay, Size)>()
-  for line in parse_lines(text) {
-    if line.statement is :slot(time, _, _) { slots.push((time, line.number - 1)) }
+pub fn parse(text: Str) -> TemplateFile {
+  claim if succeeds {
+    breaks_are_clear(result.template.entries, result.template.session)
   }
 
-  slots.sorted().map(slot => slot.1)
+  lines = parse_lines(text)
+  settings = read_settings(lines)
+  entry_lines = read_entries(lines, settings)
+  TemplateFile {
+    text,
+    template: Template { ..settings, entries: entry_lines.map(line => line.entry) },
+    line_numbers: entry_lines.map(line => line.number),
+  }
 }
+
+// Returns the line that this one of the template's entries was read from. The first line is 1.
+pub fn TemplateFile.line_number(self, entry_index: Size) -> Int { @line_numbers[entry_index] }
 
 fn parse_lines(text: Str) -> List<Line> {
   var lines = List<Line>()
@@ -91,30 +100,36 @@ fn set_once<T>(edit setting: T?, take value: T, line: Line, keyword: Str) {
 }
 
 // Returns the slots and breaks by time. Slots at the same time stay in the file's order.
-fn read_entries(lines: [Line], settings: Template) -> List<Entry> {
-  claim if succeeds { breaks_are_clear(result, settings.session) }
+fn read_entries(lines: [Line], settings: Template) -> List<EntryLine> {
   claim if succeeds {
-    every entry in result { settings.session.start <= entry.time < settings.session.end }
+    breaks_are_clear(result.map(line => line.entry), settings.session)
   }
 
   claim if succeeds {
-    every i in 1..result.size { result[i - 1].time <= result[i].time }
+    every line in result {
+      settings.session.start <= line.entry.time < settings.session.end
+    }
   }
 
-  var entries = List<Entry>()
+  claim if succeeds {
+    every i in 1..result.size { result[i - 1].entry.time <= result[i].entry.time }
+  }
+
+  var booked = List<EntryLine>()
   for line in lines {
-    invariant breaks_are_clear(entries, settings.session)
+    invariant breaks_are_clear(booked.map(each => each.entry), settings.session)
 
     if line.statement is not :on_break(period) { continue }
     if period.start < settings.session.start or period.end > settings.session.end {
       fail line.mistake("this break isn't within the session")
     }
 
-    if entries.any(other => other.is_break_at(period.start) or period.has(other.time)) {
+    if booked.any(other => other.entry.is_break_at(period.start) or period.has(other.entry.time)) {
       fail line.mistake("this break overlaps another")
     }
 
-    entries.push(Entry { time: period.start, activity: :on_break(period.end - period.start) })
+    entry = Entry { time: period.start, activity: :on_break(period.end - period.start) }
+    booked.push(EntryLine { number: line.number, entry })
   }
 
   for line in lines {
@@ -125,15 +140,16 @@ fn read_entries(lines: [Line], settings: Template) -> List<Entry> {
       fail line.mistake("{clock_text(time)} isn't within the session")
     }
 
-    if entries.any(other => other.is_break_at(time)) {
+    if booked.any(other => other.entry.is_break_at(time)) {
       fail line.mistake("{clock_text(time)} is during a break")
     }
 
-    entries.push(Entry { time, activity: :visit(visit), is_fixed })
+    entry = Entry { time, activity: :visit(visit), is_fixed }
+    booked.push(EntryLine { number: line.number, entry })
   }
 
-  entries.sort_by(entry => entry.time)
-  entries
+  booked.sort_by(line => line.entry.time)
+  booked
 }
 
 fn Line.mistake(self, message: Str) -> InvalidTemplate {

@@ -3,6 +3,8 @@ import ./sheets { morning }
 
 const settings = "session 8:00-12:00\nlong-wait 15\nlimit 25%\nvisit a 10\nvisit b 20\n"
 
+pub fn template_of(text: Str) -> Template { parse(text).template }
+
 fn mistake_in(text: Str) -> Text {
   _ = parse(text) catch e {
     return if e.line_number is some(number) { "{number}: {e.message}" } else { e.message }
@@ -12,7 +14,7 @@ fn mistake_in(text: Str) -> Text {
 }
 
 fn entries_in(text: Str) -> Text {
-  parse(text).entries
+  template_of(text).entries
     .map(entry => match entry.activity {
       :visit(visit) => "{clock_text(entry.time)} {visit.name}"
       :on_break(length) => "{clock_text(entry.time)} break of {length}"
@@ -21,11 +23,11 @@ fn entries_in(text: Str) -> Text {
 }
 
 test "settings are read" {
-  template = parse(settings)
+  template = template_of(settings)
   expect template.session == Period { start: 480, end: 720 }
   expect template.limit.long_wait == 15 and template.limit.chance.exact_text() == "1/4"
   expect template.visit_types.map(visit => visit.name) == ["a", "b"]
-  expect template.grid == 5 and parse("{settings}grid 12").grid == 12
+  expect template.grid == 5 and template_of("{settings}grid 12").grid == 12
 }
 
 test "lines may come in any order, and a double booking keeps the file's" {
@@ -33,8 +35,13 @@ test "lines may come in any order, and a double booking keeps the file's" {
     == "08:00 a, 09:00 break of 15, 09:15 b, 09:15 a"
 }
 
+test "each entry keeps the number of its line" {
+  file = parse("slot 9:15 b\nbreak 9:00-9:15\n\n# early\nslot 8:00 a\nslot 9:15 a\n{settings}")
+  expect List.filled_by(4, entry_index => file.line_number(entry_index)) == [5, 2, 1, 6]
+}
+
 test "only the slots that are marked are fixed" {
-  template = parse("{settings}slot 9:15 a fixed\nbreak 9:00-9:15\nslot 9:15 a\nslot 8:00 a\n")
+  template = template_of("{settings}slot 9:15 a fixed\nbreak 9:00-9:15\nslot 9:15 a\nslot 8:00 a\n")
   expect template.entries.map(entry => entry.is_fixed) == [false, false, true, false]
 }
 
@@ -75,7 +82,7 @@ test "every line is read and counted, whatever its comment and its ending" (
     text.add(styles[index].ending.text)
   }
 
-  expect parse(text) == parse(plain)
+  expect template_of(text) == template_of(plain)
   expect mistake_in("{text}grid") == "9: expected a line like: grid 5"
 }
 
@@ -166,7 +173,7 @@ test "a template is refused just when its bookings clash or leave the session" (
   }
 
   expect (mistake_in(text) == "no mistake") == fits
-  if fits { expect parse(text).entries.size == bookings.size }
+  if fits { expect template_of(text).entries.size == bookings.size }
 }
 
 // Changes one byte of the example, or truncates it there.
@@ -175,7 +182,7 @@ test "a damaged template is read or refused, with no panic or hang" (position: u
   index = Int(position) % input.size
   if new_byte is some(byte) { input[index] = byte } else { input.truncate(index) }
   _ = tasks.isolated(limits: tasks.Limits { cpu: :total(1s), memory: 1 << 28 }, () => {
-    template = parse(input.utf8_lossy()) catch _ { return 0 }
+    template = template_of(input.utf8_lossy()) catch _ { return 0 }
     template.entries.size
   })
 }
