@@ -1,7 +1,10 @@
-// The exact chances of a whole number of minutes, such as a visit's length or a backlog.
+// The exact chance of each number of minutes that something can take, such as a visit.
+//
+// Two other types go with this one. A wait or a backlog is an `AbridgedDistribution`, which
+// leaves out the chances that no figure needs. A `SpecDistribution` exists only in proofs.
 import big { Nat }
 import ./fraction { Chance, Fraction, divide_exactly }
-import ./weights { Weights }
+import ./spec_distribution { SpecDistribution }
 
 // The chance of `m` minutes is `weights[m]` out of `total`. With one denominator for them all, no
 // step has to reduce a fraction.
@@ -137,12 +140,14 @@ pub fn Distribution.plus(self, other: Distribution) -> Distribution {
 
 // Returns a distribution that's 0 minutes with the given chance, and otherwise follows this one.
 pub fn Distribution.or_zero(self, chance: Chance) -> Distribution {
-  spec hits = chance.numerator.value()
-  spec misses = chance.denominator.value() - hits
+  spec zero_share = chance.numerator.value()
+  spec other_share = chance.denominator.value() - zero_share
   claim result.total.value() == chance.denominator.value() * @total.value()
-  claim result.weight_at(0) == hits * @total.value() + misses * @weight_at(0)
+  claim result.weight_at(0) == zero_share * @total.value() + other_share * @weight_at(0)
   claim every minutes: Int {
-    if minutes > 0 { result.weight_at(minutes) == misses * @weight_at(minutes) }
+    if minutes > 0 {
+      result.weight_at(minutes) == other_share * @weight_at(minutes)
+    }
   }
 
   otherwise = chance.denominator.checked_sub(chance.numerator) else panic("a chance is at most 1")
@@ -196,7 +201,7 @@ pub fn Distribution.mean_above(self, mark: Size) -> Fraction {
   for minutes, weight in @weights {
     invariant sum.value() == range_list(0, minutes).sum(m => @weight_at(m) * max(m - mark, 0))
 
-    if minutes > mark and not weight.is_zero() { sum = sum.add(times(weight, minutes - mark)) }
+    if minutes > mark and not weight.is_zero() { sum = sum.add(weighted(weight, minutes - mark)) }
   }
 
   @share(sum)
@@ -211,7 +216,7 @@ pub fn Distribution.mean_below(self, mark: Size) -> Fraction {
   for minutes, weight in @weights.first_items(mark) {
     invariant sum.value() == range_list(0, minutes).sum(m => @weight_at(m) * (mark - m))
 
-    sum = sum.add(times(weight, mark - minutes))
+    sum = sum.add(weighted(weight, mark - minutes))
   }
 
   @share(sum)
@@ -251,52 +256,52 @@ fn add_scaled(edit sums: List<Nat>, weights: [Nat], shift: Size, factor: Nat) {
   }
 }
 
-pub fn times(weight: Nat, minutes: Size) -> Nat { weight.mul(Nat.from_u64(u64(minutes))) }
+pub fn weighted(weight: Nat, minutes: Size) -> Nat { weight.mul(Nat.from_u64(u64(minutes))) }
 
 // The same chances, in the form that the claims about a wait or a backlog use.
-pub spec fn Distribution.whole(self) -> Weights {
-  Weights { by_minute: @weights.map(weight => weight.value()) }
+pub spec fn Distribution.to_spec(self) -> SpecDistribution {
+  SpecDistribution { by_minute: @weights.map(weight => weight.value()) }
 }
 
 // Both have the same chance of each number of minutes, up to `reach`.
-pub spec fn Distribution.agrees_with(self, whole: Weights, reach: Int) -> Bool {
-  @total.value() == whole.total() and @starts_like(whole, reach)
+pub spec fn Distribution.agrees_with(self, full: SpecDistribution, reach: Int) -> Bool {
+  @total.value() == full.total() and @starts_like(full, reach)
 }
 
-pub spec fn Distribution.starts_like(self, whole: Weights, reach: Int) -> Bool {
+pub spec fn Distribution.starts_like(self, full: SpecDistribution, reach: Int) -> Bool {
   every minutes: Int {
-    if minutes <= reach { @weight_at(minutes) == whole.weight_at(minutes) }
+    if minutes <= reach { @weight_at(minutes) == full.weight_at(minutes) }
   }
 }
 
 // Each of these sums is the same for two distributions that are alike as far as it goes.
-pub proof fn same_weight_up_to(near: Distribution, whole: Weights, last: Int) {
-  require near.starts_like(whole, last)
-  claim near.weight_up_to(last) == whole.weight_up_to(last)
+pub proof fn same_weight_up_to(near: Distribution, full: SpecDistribution, last: Int) {
+  require near.starts_like(full, last)
+  claim near.weight_up_to(last) == full.weight_up_to(last)
 
-  if last >= 0 { same_weight_up_to(near, whole, last - 1) }
+  if last >= 0 { same_weight_up_to(near, full, last - 1) }
 }
 
-pub proof fn same_minutes(near: Distribution, whole: Weights, mark: Int, last: Int) {
-  require near.starts_like(whole, last), last >= -1
+pub proof fn same_minutes(near: Distribution, full: SpecDistribution, mark: Int, last: Int) {
+  require near.starts_like(full, last), last >= -1
 
   spec counted = range_list(0, min(last + 1, near.weights.size))
-  claim counted.sum(m => near.weight_at(m) * max(m - mark, 0)) == whole.above_up_to(mark, last)
-  claim counted.sum(m => near.weight_at(m) * (mark - m)) == whole.below_up_to(mark, last)
+  claim counted.sum(m => near.weight_at(m) * max(m - mark, 0)) == full.above_up_to(mark, last)
+  claim counted.sum(m => near.weight_at(m) * (mark - m)) == full.below_up_to(mark, last)
 
-  if last >= 0 { same_minutes(near, whole, mark, last - 1) }
+  if last >= 0 { same_minutes(near, full, mark, last - 1) }
 }
 
 pub proof fn same_pairs(
   near: Distribution,
-  whole: Weights,
+  full: SpecDistribution,
   other: Distribution,
   last: Int,
   minutes: Int,
 ) {
-  require near.starts_like(whole, minutes)
+  require near.starts_like(full, minutes)
   claim pairs_adding_to(near.weights, other.weights, last + 1, minutes)
-    == whole.pairs_up_to(other.whole(), last, minutes)
+    == full.pairs_up_to(other.to_spec(), last, minutes)
 
-  if last >= 0 { same_pairs(near, whole, other, last - 1, minutes) }
+  if last >= 0 { same_pairs(near, full, other, last - 1, minutes) }
 }

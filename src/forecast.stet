@@ -1,22 +1,22 @@
 // Carries the exact distribution of backlog from each slot or break to the next.
-import ./abridged { Abridged }
+import ./abridged_distribution { AbridgedDistribution }
 import ./distribution { Distribution }
 import ./fraction { Fraction }
 import ./template { Entry, Limit, Period, Template, TimeOfDay }
-import ./weights { after_minus_up_to }
+import ./spec_distribution { after_minus_up_to }
 
 // How one slot or break may go. Its minutes count from the entry's own time.
 pub type Turn {
   pub readonly entry: Entry,
-  pub readonly wait: Abridged,  // until the clinician can start it
+  pub readonly wait: AbridgedDistribution,  // until the clinician can start it
   pub readonly duration: Distribution,
-  pub readonly backlog: Abridged,  // until the clinician has finished it
+  pub readonly backlog: AbridgedDistribution,  // until the clinician has finished it
 }
   // It ends after its wait and then its own duration, in which a no-show takes no time.
   claim @entry.has_duration(@duration)
-  claim @backlog.whole.total() == @wait.whole.total() * @duration.total.value()
+  claim @backlog.full.total() == @wait.full.total() * @duration.total.value()
   claim every minutes: Int {
-    @backlog.whole.weight_at(minutes) == @wait.whole.weight_of_sum(@duration.whole(), minutes)
+    @backlog.full.weight_at(minutes) == @wait.full.weight_of_sum(@duration.to_spec(), minutes)
   }
 
   // Nothing but its entry and its wait goes into it.
@@ -30,9 +30,7 @@ pub type Forecast {
   pub readonly turns: List<Frozen<Turn>>,
 }
   // The first turn starts on time, and each of the others as soon as it can.
-  claim if @turns.first() is some(first) {
-    first.wait.whole.weight_at(0) == first.wait.whole.total()
-  }
+  claim if @turns.first() is some(first) { first.wait.full.weight_at(0) == first.wait.full.total() }
   claim every i in 1..@turns.size { follows(@turns[i], @turns[i - 1]) }
 
   // They're in order of time.
@@ -42,22 +40,22 @@ pub type Forecast {
 
   // Each wait is the one that would be worked out afresh, even in a turn that's shared.
   claim if @turns.first() is some(first) {
-    first.wait == Abridged.zero(@horizon - first.entry.time)
+    first.wait == AbridgedDistribution.zero(@horizon - first.entry.time)
   }
   claim every i in 1..@turns.size {
     @turns[i].wait == @turns[i - 1].wait_at(@turns[i].entry.time)
   }
 
 // The chances of having started and of having finished by a time of day, each out of its total.
-pub spec fn Turn.started_by(self, time: Int) -> Int { @wait.whole.weight_up_to(time - @entry.time) }
+pub spec fn Turn.started_by(self, time: Int) -> Int { @wait.full.weight_up_to(time - @entry.time) }
 
 pub spec fn Turn.finished_by(self, time: Int) -> Int {
-  @backlog.whole.weight_up_to(time - @entry.time)
+  @backlog.full.weight_up_to(time - @entry.time)
 }
 
 // A turn has started exactly when its own time has come and the previous turn is over.
 pub spec fn follows(turn: Turn, previous: Turn) -> Bool {
-  turn.wait.whole.total() == previous.backlog.whole.total() and every time: Int {
+  turn.wait.full.total() == previous.backlog.full.total() and every time: Int {
     turn.started_by(time) == if time < turn.entry.time { 0 } else { previous.finished_by(time) }
   }
 }
@@ -73,7 +71,7 @@ pub proof fn no_early_or_overlapping_start(forecast: Forecast, at: Int, time: In
   if at > 0 {
     (turn, previous) = (forecast.turns[at], forecast.turns[at - 1])
     elapsed = turn.entry.time - previous.entry.time
-    after_minus_up_to(previous.backlog.whole, elapsed, time - turn.entry.time)
+    after_minus_up_to(previous.backlog.full, elapsed, time - turn.entry.time)
   }
 }
 
@@ -144,7 +142,7 @@ pub fn Forecast.push(edit self, entry: Entry) {
   wait = if @turns.last() is some(previous) {
     previous.wait_at(entry.time)
   } else {
-    Abridged.zero(@horizon - entry.time)
+    AbridgedDistribution.zero(@horizon - entry.time)
   }
 
   duration = entry.duration()
@@ -164,7 +162,7 @@ pub fn Forecast.has_room_at(self, time: TimeOfDay, limit: Limit) -> Bool {
 // The chance that the last turn ends more than a long wait after this time is within the limit.
 pub spec fn Forecast.has_room(self, time: Int, limit: Limit) -> Bool {
   last = @turns.last() else return true
-  total = last.backlog.whole.total()
+  total = last.backlog.full.total()
   (total - last.finished_by(time + limit.long_wait)) * limit.chance.denominator.value()
     <= limit.chance.numerator.value() * total
 }
@@ -172,7 +170,7 @@ pub spec fn Forecast.has_room(self, time: Int, limit: Limit) -> Bool {
 // Returns the chance of a long wait for a patient who comes.
 pub fn Turn.long_wait_chance(self, limit: Limit) -> Fraction {
   claim result.numerator.value() == @long_waits(limit.long_wait)
-  claim result.denominator.value() == @wait.whole.total()
+  claim result.denominator.value() == @wait.full.total()
 
   @wait.chance_above(limit.long_wait)
 }
@@ -188,14 +186,14 @@ pub spec fn Turn.keeps(self, limit: Limit) -> Bool { @risks_at_most(limit.long_w
 
 // The chance of a wait of more than `long_wait` minutes, out of the wait's total.
 pub spec fn Turn.long_waits(self, long_wait: Int) -> Int {
-  @wait.whole.total() - @wait.whole.weight_up_to(long_wait)
+  @wait.full.total() - @wait.full.weight_up_to(long_wait)
 }
 
 // It's a break, or its chance of a wait of more than `long_wait` minutes is at most `chance`.
 pub spec fn Turn.risks_at_most(self, long_wait: Int, chance: Fraction) -> Bool {
   @entry.activity is :on_break(_)
     or @long_waits(long_wait) * chance.denominator.value()
-      <= chance.numerator.value() * @wait.whole.total()
+      <= chance.numerator.value() * @wait.full.total()
 }
 
 // Returns the minutes from the session's start to its first slot or break.
@@ -240,7 +238,7 @@ pub fn Forecast.worst_chance(self, limit: Limit) -> Fraction {
   claim result.is_zero() or any turn in @turns {
     turn.entry.activity is :visit(_)
       and result.numerator.value() == turn.long_waits(limit.long_wait)
-      and result.denominator.value() == turn.wait.whole.total()
+      and result.denominator.value() == turn.wait.full.total()
   }
 
   var worst = Fraction.whole(0)
@@ -261,8 +259,8 @@ pub fn Forecast.break_late(self) -> Fraction? {
   claim if result is some(late) {
     any turn in @turns {
       turn.entry.activity is :on_break(_)
-        and late.numerator.value() == turn.wait.whole.minutes_above(0)
-        and late.denominator.value() == turn.wait.whole.total()
+        and late.numerator.value() == turn.wait.full.minutes_above(0)
+        and late.denominator.value() == turn.wait.full.total()
     }
   }
 
@@ -279,8 +277,8 @@ pub fn Forecast.break_late(self) -> Fraction? {
 
 // Its expected wait is no more than this many minutes.
 pub spec fn Turn.waits_at_most(self, minutes: Fraction) -> Bool {
-  @wait.whole.minutes_above(0) * minutes.denominator.value()
-    <= minutes.numerator.value() * @wait.whole.total()
+  @wait.full.minutes_above(0) * minutes.denominator.value()
+    <= minutes.numerator.value() * @wait.full.total()
 }
 
 // Returns the expected minutes that this turn keeps a patient waiting. A no-show doesn't wait.
@@ -299,7 +297,9 @@ pub fn Forecast.total_wait(self) -> Fraction {
 }
 
 // Returns the wait of whatever follows this turn, if it's booked for `time`.
-fn Turn.wait_at(self, time: TimeOfDay) -> Abridged { @backlog.minus(@minutes_until(time)) }
+fn Turn.wait_at(self, time: TimeOfDay) -> AbridgedDistribution {
+  @backlog.minus(@minutes_until(time))
+}
 
 fn Turn.minutes_until(self, time: TimeOfDay) -> Size {
   require @entry.time <= time

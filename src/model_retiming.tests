@@ -8,15 +8,15 @@ type Grid = Int where 1 <= it <= 3
 
 // Most generated clinics are within their limit. These have five slots and a strict one.
 pub data BusyClinic {
-  clinic: Clinic,
+  base: Clinic,
   slots: [(model.Time, model.TypeNumber); 5],
   long_wait: LongWait,
   limit: Quarters,
   grid: Grid,
 }
 
-pub fn BusyClinic.whole(self) -> Clinic {
-  Clinic { ..@clinic, slots: copy @slots[..], long_wait: @long_wait, limit: @limit, grid: @grid }
+pub fn BusyClinic.clinic(self) -> Clinic {
+  Clinic { ..@base, slots: copy @slots[..], long_wait: @long_wait, limit: @limit, grid: @grid }
 }
 
 pub fn slots_of(clinic: Clinic) -> List<Booking> {
@@ -81,10 +81,10 @@ fn best_timing(clinic: Clinic, placed: [Booking], left: [Booking]) -> List<Booki
     for time in Set.of([slot.time - minutes, slot.time + minutes]) {
       timing = placed + [Booking { ..slot, time }]
       if not may_have(clinic, slot, time) or not is_good(clinic, timing) { continue }
-      if best_timing(clinic, timing, left[1..]) is some(whole) { found.push(whole) }
+      if best_timing(clinic, timing, left[1..]) is some(finished) { found.push(finished) }
     }
 
-    if found.min_by(whole => moves(left, whole[placed.size..])) is some(best) { return best }
+    if found.min_by(finished => moves(left, finished[placed.size..])) is some(best) { return best }
   }
 
   none

@@ -12,7 +12,7 @@ data LineStyle { is_indented: Bool, has_blank_line_after: Bool, ending: Ending }
 pub data Typed { busy: BusyClinic, is_busy: Bool, styles: [LineStyle; 14], has_mark: Bool }
 
 fn Typed.clinic(self) -> Clinic {
-  model_retiming.without_clashes(if @is_busy { @busy.whole() } else { @busy.clinic })
+  model_retiming.without_clashes(if @is_busy { @busy.clinic() } else { @busy.base })
 }
 
 pub fn Typed.lines(self) -> List<Text> {

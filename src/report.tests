@@ -134,7 +134,7 @@ test "every word and figure of a re-timed sheet matches the model's" (
   is_busy: Bool,
   is_exact: Bool,
 ) {
-  clinic = model_retiming.without_clashes(if is_busy { busy.whole() } else { busy.clinic })
+  clinic = model_retiming.without_clashes(if is_busy { busy.clinic() } else { busy.base })
   printer = Printer { clinic, is_exact }
   template = template_of(printer.clinic.text())
   notation: Notation = if is_exact { :exact } else { :rounded }

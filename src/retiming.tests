@@ -109,7 +109,7 @@ test "the slots that stay, and their times, are the model's" (clinic: Clinic) {
 }
 
 test "a busy clinic is re-timed as in the model" (busy: BusyClinic) {
-  expect_times_of_model(busy.whole())
+  expect_times_of_model(busy.clinic())
 }
 
 type CoarseGrid = Int where 4 <= it <= 7
@@ -118,7 +118,7 @@ test "a busy clinic whose fixed slots are mostly off the grid is re-timed as in 
   busy: BusyClinic,
   grid: CoarseGrid,
 ) {
-  expect_times_of_model(Clinic { ..busy.whole(), grid, fixed: [each(0, 1, 2), each(2, 4)] })
+  expect_times_of_model(Clinic { ..busy.clinic(), grid, fixed: [each(0, 1, 2), each(2, 4)] })
 }
 
 fn refusal_of(text: Str) -> FixedOverLimit? {
@@ -127,7 +127,7 @@ fn refusal_of(text: Str) -> FixedOverLimit? {
 }
 
 test "a clinic is refused just when its fixed slots alone are over the limit" (busy: BusyClinic) {
-  clinic = each(busy.whole(), Clinic { ..busy.whole(), fixed: [0, 1, 2, 3, 4] })
+  clinic = each(busy.clinic(), Clinic { ..busy.clinic(), fixed: [0, 1, 2, 3, 4] })
   bookings = clinic.bookings()
   slot_indexes = List.filled_by(bookings.size, at => Int(at)).filter(at => bookings[at].is_slot())
   over = model_retiming.fixed_over_limit(clinic).map(number => slot_indexes[number])

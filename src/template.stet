@@ -51,14 +51,14 @@ pub spec fn Entry.has_duration(self, duration: Distribution) -> Bool {
   match @activity {
     :on_break(length) => duration.weight_at(length) == duration.total.value()
     :visit(visit) => {
-      misses = visit.no_show.numerator.value()
-      comes = visit.no_show.denominator.value() - misses
-      duration.total.value() == (misses + comes) * visit.lengths.total.value()
+      no_shows = visit.no_show.numerator.value()
+      shows = visit.no_show.denominator.value() - no_shows
+      duration.total.value() == (no_shows + shows) * visit.lengths.total.value()
         and duration.weight_at(0)
-          == misses * visit.lengths.total.value() + comes * visit.lengths.weight_at(0)
+          == no_shows * visit.lengths.total.value() + shows * visit.lengths.weight_at(0)
         and every minutes: Int {
           if minutes > 0 {
-            duration.weight_at(minutes) == comes * visit.lengths.weight_at(minutes)
+            duration.weight_at(minutes) == shows * visit.lengths.weight_at(minutes)
           }
         }
     }
