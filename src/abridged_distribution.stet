@@ -4,9 +4,7 @@
 // after the session. No figure depends on how the chances are spread among those, beyond what the
 // mean says. So they're lumped together, and the mean is carried exactly beside them.
 import big { Nat }
-import ./distribution {
-  Distribution, Outcome, same_minutes, same_pairs, same_weight_up_to, weighted, weight_of_sum,
-}
+import ./distribution { Distribution, Outcome, weight_of_sum, weighted }
 import ./fraction { Fraction }
 import ./spec_distribution { SpecDistribution, above_from_mean, after_minus, after_plus }
 
@@ -17,7 +15,7 @@ pub type AbridgedDistribution {
   expected: Nat,  // the mean, out of the total
 }
   // It has the full distribution's mean, and its chances of up to `reach` minutes.
-  claim @near.agrees_with(@full, @reach)
+  claim agrees_with(@near, @full, @reach)
   claim @expected.value() == @full.minutes_above(0)
 
 // Returns an amount that's certain to be 0 minutes.
@@ -122,4 +120,46 @@ pub fn AbridgedDistribution.mean(self) -> Fraction {
   claim result.denominator.value() == @full.total()
 
   Fraction { numerator: @expected, denominator: @near.total }
+}
+
+// Both have the same chance of each number of minutes, up to `reach`.
+spec fn agrees_with(near: Distribution, full: SpecDistribution, reach: Int) -> Bool {
+  near.total.value() == full.total() and starts_like(near, full, reach)
+}
+
+spec fn starts_like(near: Distribution, full: SpecDistribution, reach: Int) -> Bool {
+  every minutes: Int {
+    if minutes <= reach { near.weight_at(minutes) == full.weight_at(minutes) }
+  }
+}
+
+// Each of these sums is the same for two distributions that are alike as far as it goes.
+proof fn same_weight_up_to(near: Distribution, full: SpecDistribution, last: Int) {
+  require starts_like(near, full, last)
+  claim near.weight_up_to(last) == full.weight_up_to(last)
+
+  if last >= 0 { same_weight_up_to(near, full, last - 1) }
+}
+
+proof fn same_minutes(near: Distribution, full: SpecDistribution, mark: Int, last: Int) {
+  require starts_like(near, full, last), last >= -1
+
+  spec counted = range_list(0, min(last, near.most()) + 1)
+  claim counted.sum(m => near.weight_at(m) * m) == full.above_up_to(0, last)
+  claim counted.sum(m => near.weight_at(m) * (mark - m)) == full.below_up_to(mark, last)
+
+  if last >= 0 { same_minutes(near, full, mark, last - 1) }
+}
+
+proof fn same_pairs(
+  near: Distribution,
+  full: SpecDistribution,
+  other: Distribution,
+  last: Int,
+  minutes: Int,
+) {
+  require starts_like(near, full, minutes)
+  claim near.pairs_up_to(other, last, minutes) == full.pairs_up_to(other.to_spec(), last, minutes)
+
+  if last >= 0 { same_pairs(near, full, other, last - 1, minutes) }
 }

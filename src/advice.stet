@@ -69,7 +69,7 @@ pub spec fn is_open_time(time: Int, current: Forecast, grid: Length) -> Bool {
 
 // A visit of this type's average length takes no more than this many minutes.
 pub spec fn fits_on_average(visit: VisitType, minutes: Int) -> Bool {
-  visit.lengths.minutes_above(0) <= minutes * visit.lengths.total.value()
+  visit.lengths.expected_minutes() <= minutes * visit.lengths.total.value()
 }
 
 // A visit of average length has to fit before the session ends. Otherwise the best place would

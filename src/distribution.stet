@@ -28,13 +28,21 @@ pub spec fn Distribution.weight_up_to(self, minutes: Int) -> Int {
   sum_of(@weights[..min(max(minutes + 1, 0), @weights.size)])
 }
 
-// The expected minutes beyond a mark and short of it, each out of `total`.
-pub spec fn Distribution.minutes_above(self, mark: Int) -> Int {
-  range_list(0, @weights.size).sum(minutes => @weight_at(minutes) * max(minutes - mark, 0))
+// No outcome is of more minutes than this.
+pub spec fn Distribution.most(self) -> Int { @weights.size - 1 }
+
+// The expected minutes, and those short of a mark, each out of `total`.
+pub spec fn Distribution.expected_minutes(self) -> Int {
+  range_list(0, @weights.size).sum(minutes => @weight_at(minutes) * minutes)
 }
 
 pub spec fn Distribution.minutes_below(self, mark: Int) -> Int {
   range_list(0, min(mark, @weights.size)).sum(minutes => @weight_at(minutes) * (mark - minutes))
+}
+
+// The same chances, in the form that the claims about a wait or a backlog use.
+pub spec fn Distribution.to_spec(self) -> SpecDistribution {
+  SpecDistribution { by_minute: @weights.map(weight => weight.value()) }
 }
 
 pub fn Distribution.certain(minutes: Size) -> Distribution {
@@ -106,6 +114,11 @@ pub fn Distribution.minus(self, elapsed: Size) -> Distribution {
 // The chance that two independent amounts add up to `minutes`, out of the product of their totals.
 pub spec fn weight_of_sum(a: Distribution, b: Distribution, minutes: Int) -> Int {
   pairs_adding_to(a.weights, b.weights, b.weights.size, minutes)
+}
+
+// The same, counting only the ways in which `other` contributes up to `last` of the minutes.
+pub spec fn Distribution.pairs_up_to(self, other: Distribution, last: Int, minutes: Int) -> Int {
+  pairs_adding_to(@weights, other.weights, last + 1, minutes)
 }
 
 // Adds up the ways to reach `minutes` in which `b` contributes fewer than `count` of them.
@@ -192,16 +205,15 @@ pub fn Distribution.chance_above(self, minutes: Size) -> Fraction {
   @share(@total.checked_sub(within) else panic("some of the weights are no more than all of them"))
 }
 
-// Returns the expected minutes beyond `mark`, where an outcome at or under the mark counts as 0.
-pub fn Distribution.mean_above(self, mark: Size) -> Fraction {
-  claim result.numerator.value() == @minutes_above(mark)
+pub fn Distribution.mean(self) -> Fraction {
+  claim result.numerator.value() == @expected_minutes()
   claim result.denominator.value() == @total.value()
 
   var sum = Nat.zero()
   for minutes, weight in @weights {
-    invariant sum.value() == range_list(0, minutes).sum(m => @weight_at(m) * max(m - mark, 0))
+    invariant sum.value() == range_list(0, minutes).sum(m => @weight_at(m) * m)
 
-    if minutes > mark and not weight.is_zero() { sum = sum.add(weighted(weight, minutes - mark)) }
+    if not weight.is_zero() { sum = sum.add(weighted(weight, minutes)) }
   }
 
   @share(sum)
@@ -220,13 +232,6 @@ pub fn Distribution.mean_below(self, mark: Size) -> Fraction {
   }
 
   @share(sum)
-}
-
-pub fn Distribution.mean(self) -> Fraction {
-  claim result.numerator.value() == @minutes_above(0)
-  claim result.denominator.value() == @total.value()
-
-  @mean_above(0)
 }
 
 fn Distribution.share(self, take weight: Nat) -> Fraction {
@@ -257,51 +262,3 @@ fn add_scaled(edit sums: List<Nat>, weights: [Nat], shift: Size, factor: Nat) {
 }
 
 pub fn weighted(weight: Nat, minutes: Size) -> Nat { weight.mul(Nat.from_u64(u64(minutes))) }
-
-// The same chances, in the form that the claims about a wait or a backlog use.
-pub spec fn Distribution.to_spec(self) -> SpecDistribution {
-  SpecDistribution { by_minute: @weights.map(weight => weight.value()) }
-}
-
-// Both have the same chance of each number of minutes, up to `reach`.
-pub spec fn Distribution.agrees_with(self, full: SpecDistribution, reach: Int) -> Bool {
-  @total.value() == full.total() and @starts_like(full, reach)
-}
-
-pub spec fn Distribution.starts_like(self, full: SpecDistribution, reach: Int) -> Bool {
-  every minutes: Int {
-    if minutes <= reach { @weight_at(minutes) == full.weight_at(minutes) }
-  }
-}
-
-// Each of these sums is the same for two distributions that are alike as far as it goes.
-pub proof fn same_weight_up_to(near: Distribution, full: SpecDistribution, last: Int) {
-  require near.starts_like(full, last)
-  claim near.weight_up_to(last) == full.weight_up_to(last)
-
-  if last >= 0 { same_weight_up_to(near, full, last - 1) }
-}
-
-pub proof fn same_minutes(near: Distribution, full: SpecDistribution, mark: Int, last: Int) {
-  require near.starts_like(full, last), last >= -1
-
-  spec counted = range_list(0, min(last + 1, near.weights.size))
-  claim counted.sum(m => near.weight_at(m) * max(m - mark, 0)) == full.above_up_to(mark, last)
-  claim counted.sum(m => near.weight_at(m) * (mark - m)) == full.below_up_to(mark, last)
-
-  if last >= 0 { same_minutes(near, full, mark, last - 1) }
-}
-
-pub proof fn same_pairs(
-  near: Distribution,
-  full: SpecDistribution,
-  other: Distribution,
-  last: Int,
-  minutes: Int,
-) {
-  require near.starts_like(full, minutes)
-  claim pairs_adding_to(near.weights, other.weights, last + 1, minutes)
-    == full.pairs_up_to(other.to_spec(), last, minutes)
-
-  if last >= 0 { same_pairs(near, full, other, last - 1, minutes) }
-}

@@ -4,7 +4,7 @@ fn of_chances(chances: [(Size, Str)]) -> Distribution? {
   }))
 }
 
-fn sample() -> Distribution {
+pub fn sample() -> Distribution {
   of_chances([(20, "1/6"), (5, "50%"), (10, "1/3")]) else panic("they total one")
 }
 
@@ -32,9 +32,7 @@ test "the mark itself isn't above the mark" {
 
 test "expected minutes" {
   expect sample().mean().exact_text() == "55/6"
-  expect sample().mean_above(8).exact_text() == "8/3"
   expect sample().mean_below(8).exact_text() == "3/2"
-  expect sample().mean_above(30).is_zero()
   expect sample().mean_below(30).exact_text() == "125/6"
 }
 

@@ -93,11 +93,15 @@ pub fn Forecast.of(template: Template) -> Forecast {
   Forecast.up_to(template, template.session.end + template.limit.long_wait)
 }
 
+// A horizon that no backlog passes, so that nothing is abridged. A backlog has an item in a list
+// for each of its minutes, and so can't be longer than the longest list.
+const endless_horizon = Size.max_items()
+
 // Returns a forecast that can list every possible wait, and so may take far more time and memory.
 pub fn Forecast.in_full(template: Template) -> Forecast {
   claim result.session == template.session and result.covers(template.entries)
 
-  Forecast.up_to(template, Size.max_items())
+  Forecast.up_to(template, endless_horizon)
 }
 
 fn Forecast.up_to(template: Template, horizon: Size) -> Forecast {
