@@ -11,7 +11,7 @@ pub data Change { entry: Entry, at: Size, forecast: Forecast }
 // expected minutes of waiting and of overtime, together.
 pub fn best_extra(current: Forecast, visit: VisitType, grid: Length, limit: Limit) -> Change? {
   claim if result is some(extra) { is_safe_extra(extra, current, limit) }
-  claim if result is some(extra) { extra.entry.activity == :visit(visit) }
+  claim if result is some(extra) { extra.entry.activity == :slot(visit, is_fixed: false) }
   claim if result is some(extra) { is_open_time(extra.entry.time, current, grid) }
   claim if result is some(extra) {
     fits_on_average(visit, current.session.end - extra.entry.time)
@@ -23,7 +23,7 @@ pub fn best_extra(current: Forecast, visit: VisitType, grid: Length, limit: Limi
   }
 
   // Late times are the quickest to try, and the best so far cuts the earlier trials short.
-  var best: Trial? = none
+  var best: ExtraTrial? = none
   for step in reverse 0..(current.session.end - current.session.start).ceil_div(grid) {
     // Only a time that `can_book` allowed is ever the best so far.
     invariant if best is some(trial) {
@@ -36,14 +36,14 @@ pub fn best_extra(current: Forecast, visit: VisitType, grid: Length, limit: Limi
 
     // A whole number of steps from the start is on the grid, and the loop stops short of the end.
     prove (time - current.session.start) % grid == 0 and time < current.session.end
-    entry = Entry { time, activity: :visit(copy visit) }
+    entry = Entry { time, activity: :slot(copy visit, is_fixed: false) }
     if try_extra(current, entry, limit, best) is some(trial) { best = trial }
   }
 
   best?.extra
 }
 
-data Trial { extra: Change, added_delay: Fraction }
+data ExtraTrial { extra: Change, added_delay: Fraction }
 
 // The forecast is of the same session, with the extra booking among all of the current entries and
 // after any that are already at its time. Every slot in it is within the limit.
@@ -86,7 +86,7 @@ pub fn can_book(current: Forecast, visit: VisitType, time: TimeOfDay) -> Bool {
 
 // Returns none as soon as a slot is over the limit, or it has added more delay than `best`. A
 // double booking is seen after those that are already at its time.
-fn try_extra(current: Forecast, entry: Entry, limit: Limit, best: Trial?) -> Trial? {
+fn try_extra(current: Forecast, entry: Entry, limit: Limit, best: ExtraTrial?) -> ExtraTrial? {
   claim if result is some(trial) {
     is_safe_extra(trial.extra, current, limit) and trial.extra.entry == entry
   }
@@ -113,10 +113,10 @@ fn try_extra(current: Forecast, entry: Entry, limit: Limit, best: Trial?) -> Tri
 
   added_delay = added_delay.add(increase(current.overtime(), forecast.overtime()))
   if loses_to(best, added_delay) { return none }
-  Trial { extra: Change { entry, at, forecast }, added_delay }
+  ExtraTrial { extra: Change { entry, at, forecast }, added_delay }
 }
 
-fn loses_to(best: Trial?, added_delay: Fraction) -> Bool {
+fn loses_to(best: ExtraTrial?, added_delay: Fraction) -> Bool {
   best is some(trial) and added_delay.compare(trial.added_delay) > 0
 }
 
@@ -130,7 +130,7 @@ pub fn best_gap(current: Forecast, limit: Limit) -> Change? {
   claim if result is some(gap) { is_one_slot_less(gap, current) }
 
   // Nobody is told to give up a fixed slot.
-  claim if result is some(gap) { not current.turns[gap.at].entry.is_fixed }
+  claim if result is some(gap) { not current.turns[gap.at].entry.is_fixed() }
 
   // Giving up a slot never leaves the worst one worse off.
   claim if result is some(gap) {
@@ -143,13 +143,11 @@ pub fn best_gap(current: Forecast, limit: Limit) -> Change? {
     // The least strain so far never has a worse slot than the template does.
     invariant least.worst_chance.is_at_most(worst_now)
 
-    if not turn.entry.is_slot() or turn.entry.is_fixed { continue }
-    forecast = current.without(at)
-    strain = Strain.of(forecast, limit)
-    if strain.is_less_than(least) {
-      proof at_most_is_transitive(strain.worst_chance, least.worst_chance, worst_now)
-      best = Change { entry: turn.entry, at, forecast }
-      least = strain
+    if not turn.entry.is_slot() or turn.entry.is_fixed() { continue }
+    if try_gap(current, at, limit, least) is some(trial) {
+      proof at_most_is_transitive(trial.strain.worst_chance, least.worst_chance, worst_now)
+      best = trial.gap
+      least = trial.strain
     }
   }
 
@@ -159,20 +157,26 @@ pub fn best_gap(current: Forecast, limit: Limit) -> Change? {
 // Returns whether some fixed slot would ease the session, if it could be left unbooked.
 pub fn fixed_gap_would_help(current: Forecast, limit: Limit) -> Bool {
   strain_now = Strain.of(current, limit)
-  for at, turn in current.turns {
-    if turn.entry.is_fixed and Strain.of(current.without(at), limit).is_less_than(strain_now) {
-      return true
-    }
+  any at, turn in current.turns {
+    turn.entry.is_fixed() and try_gap(current, at, limit, strain_now) is not none
   }
+}
 
-  false
+data GapTrial { gap: Change, strain: Strain }
+
+// Returns none unless leaving this slot unbooked gives less strain than `to_beat`.
+fn try_gap(current: Forecast, at: Size, limit: Limit, to_beat: Strain) -> GapTrial? {
+  forecast = current.without(at)
+  strain = Strain.of(forecast, limit)
+  if not strain.is_less_than(to_beat) { return none }
+  GapTrial { gap: Change { entry: current.turns[at].entry, at, forecast }, strain }
 }
 
 // The entry that's named is a slot, and the forecast is of the same session without just that one.
 pub spec fn is_one_slot_less(gap: Change, current: Forecast) -> Bool {
   gap.at < current.turns.size
     and gap.entry == current.turns[gap.at].entry
-    and gap.entry.activity is :visit(_)
+    and gap.entry.activity is :slot(_, _)
     and gap.forecast.session == current.session
     and gap.forecast.horizon == current.horizon
     and gap.forecast.turns.size == current.turns.size - 1

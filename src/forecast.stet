@@ -240,7 +240,7 @@ pub fn Forecast.overtime(self) -> Fraction {
 pub fn Forecast.worst_chance(self, limit: Limit) -> Fraction {
   claim every turn in @turns { turn.risks_at_most(limit.long_wait, result) }
   claim result.is_zero() or any turn in @turns {
-    turn.entry.activity is :visit(_)
+    turn.entry.activity is :slot(_, _)
       and result.numerator.value() == turn.long_waits(limit.long_wait)
       and result.denominator.value() == turn.wait.full.total()
   }
@@ -257,7 +257,7 @@ pub fn Forecast.worst_chance(self, limit: Limit) -> Fraction {
 // Returns the highest expected wait of any break, or none if there's no break.
 pub fn Forecast.break_late(self) -> Fraction? {
   claim every turn in @turns {
-    turn.entry.activity is :visit(_) or (result is some(late) and turn.waits_at_most(late))
+    turn.entry.activity is :slot(_, _) or (result is some(late) and turn.waits_at_most(late))
   }
 
   claim if result is some(late) {
@@ -288,7 +288,7 @@ pub spec fn Turn.waits_at_most(self, minutes: Fraction) -> Bool {
 // Returns the expected minutes that this turn keeps a patient waiting. A no-show doesn't wait.
 pub fn Turn.patient_wait(self) -> Fraction {
   match @entry.activity {
-    :visit(visit) => @wait.mean().mul(visit.show_chance())
+    :slot(visit, _) => @wait.mean().mul(visit.show_chance())
     :on_break(_) => Fraction.whole(0)
   }
 }

@@ -136,7 +136,7 @@ fn moves(retiming: Retiming, limit: Limit, notation: Notation) -> Text {
     if slot.now is some(now) {
       minutes = now.entry.time - was.entry.time
       chance_now = notation.chance(now.long_wait_chance(limit))
-      move = if was.entry.is_fixed { "fixed" } else { move_text(minutes) }
+      move = if was.entry.is_fixed() { "fixed" } else { move_text(minutes) }
       rows.push(cells + [clock_text(now.entry.time), move, chance_was, chance_now])
       if minutes != 0 { moved += 1 }
     } else {
@@ -193,7 +193,7 @@ fn summary_row(
 
 fn label(entry: Entry) -> Text {
   match entry.activity {
-    :visit(visit) => visit.name
+    :slot(visit, _) => visit.name
     :on_break(_) => "(break)"
   }
 }

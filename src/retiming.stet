@@ -46,11 +46,11 @@ pub type Retiming {
   claim every at in 0..@next_break { is_slot(@was, at) or @origins.has(at) }
 
 spec fn is_slot(sheet: Forecast, at: Int) -> Bool {
-  0 <= at < sheet.turns.size and sheet.turns[at].entry.activity is :visit(_)
+  0 <= at < sheet.turns.size and sheet.turns[at].entry.activity is :slot(_, _)
 }
 
 spec fn is_fixed_slot(sheet: Forecast, at: Int) -> Bool {
-  is_slot(sheet, at) and sheet.turns[at].entry.is_fixed
+  0 <= at < sheet.turns.size and sheet.turns[at].entry.activity is :slot(_, true)
 }
 
 spec fn is_fixed_time(sheet: Forecast, time: Int) -> Bool {
@@ -62,8 +62,8 @@ spec fn is_fixed_time(sheet: Forecast, time: Int) -> Bool {
 spec fn is_allowed(was: Forecast, grid: Length, at: Int, time: Int) -> Bool {
   0 <= at < was.turns.size
     and (time == was.turns[at].entry.time
-      or (was.turns[at].entry.activity is :visit(visit)
-        and not was.turns[at].entry.is_fixed
+      or (was.turns[at].entry.activity is :slot(visit, is_fixed)
+        and not is_fixed
         and (is_open_time(time, was, grid) or is_fixed_time(was, time))
         and fits_on_average(visit, was.session.end - time)))
 }
@@ -108,26 +108,26 @@ pub fn Retiming.of(template: Template) -> Retiming {
 
   // Only slots are left out.
   claim if succeeds {
-    every at, entry in template.entries { entry.activity is :visit(_) or result.origins.has(at) }
+    every at, entry in template.entries { entry.activity is :slot(_, _) or result.origins.has(at) }
   }
 
   // Every fixed slot is there, at its own time.
   claim if succeeds {
     every at, entry in template.entries {
-      if entry.is_fixed { result.origins.has(at) }
+      if entry.is_fixed() { result.origins.has(at) }
     }
   }
 
   claim if succeeds {
     every place, at in result.origins {
-      if template.entries[at].is_fixed {
+      if template.entries[at].is_fixed() {
         result.now.turns[place].entry.time == template.entries[at].time
       }
     }
   }
 
   // A template with no fixed slot is never refused.
-  claim if every entry in template.entries { not entry.is_fixed } { succeeds }
+  claim if every entry in template.entries { not entry.is_fixed() } { succeeds }
 
   // No patient is booked outside the session, during a break or at too great a risk of a long wait.
   claim if succeeds {
@@ -211,7 +211,7 @@ fn Retiming.slots_that_stay(self) -> List<Size> {
     }
 
     if not turn.entry.is_slot() { continue }
-    if turn.entry.is_fixed {
+    if turn.entry.is_fixed() {
       sheet = sheet.with_slot(slot) else panic("room has been left for every fixed slot")
       kept.push(slot)
     } else if sheet.with_slot(slot) is some(longer)
@@ -233,8 +233,7 @@ fn Retiming.fixed_slots_from(self, first: Size) -> List<Size> {
 
   var slots = List<Size>()
   for slot in first..@was.turns.size {
-    entry = @was.turns[slot].entry
-    if entry.is_slot() and entry.is_fixed { slots.push(slot) }
+    if @was.turns[slot].entry.is_fixed() { slots.push(slot) }
   }
 
   slots
@@ -324,14 +323,14 @@ fn Retiming.may_have(self, slot: Size, time: TimeOfDay) -> Bool {
 
   entry = @was.turns[slot].entry
   time == entry.time
-    or (not entry.is_fixed
+    or (not entry.is_fixed()
       and ((time - @was.session.start) % @grid == 0 or @has_fixed_slot_at(time))
-      and entry.activity is :visit(visit)
+      and entry.activity is :slot(visit, _)
       and can_book(@was, visit, time))
 }
 
 fn Retiming.has_fixed_slot_at(self, time: TimeOfDay) -> Bool {
-  @was.turns.any(turn => turn.entry.time == time and turn.entry.is_slot() and turn.entry.is_fixed)
+  @was.turns.any(turn => turn.entry.time == time and turn.entry.is_fixed())
 }
 
 fn Retiming.last_time(self) -> TimeOfDay { @now.turns.last()?.entry.time else @was.session.start }

@@ -11,10 +11,12 @@ pub type Length = Int where 1 <= it <= minutes_per_day
 pub data Period { start: TimeOfDay, end: TimeOfDay } where start < end
 
 pub data VisitType { name: Text, lengths: Distribution, no_show: Chance }
-pub type Activity = visit(VisitType) | on_break(Length)
 
-// A slot or a break. A slot is fixed if the desk has said that it can't be moved or given up.
-pub data Entry { time: TimeOfDay, activity: Activity, is_fixed: Bool = false }
+// A slot is fixed if the desk has said that it can't be moved or given up.
+pub type Activity = slot(visit: VisitType, is_fixed: Bool) | on_break(Length)
+
+// A slot or a break.
+pub data Entry { time: TimeOfDay, activity: Activity }
 
 // No slot should have more than `chance` of a wait of more than `long_wait` minutes.
 pub data Limit { long_wait: TimeOfDay, chance: Chance }
@@ -40,7 +42,7 @@ pub fn Entry.duration(self) -> Distribution {
   claim @has_duration(result)
 
   match @activity {
-    :visit(visit) => visit.lengths.or_zero(visit.no_show)
+    :slot(visit, _) => visit.lengths.or_zero(visit.no_show)
     :on_break(length) => Distribution.certain(length)
   }
 }
@@ -50,7 +52,7 @@ pub fn Entry.duration(self) -> Distribution {
 pub spec fn Entry.has_duration(self, duration: Distribution) -> Bool {
   match @activity {
     :on_break(length) => duration.weight_at(length) == duration.total.value()
-    :visit(visit) => {
+    :slot(visit, _) => {
       no_shows = visit.no_show.numerator.value()
       shows = visit.no_show.denominator.value() - no_shows
       duration.total.value() == (no_shows + shows) * visit.lengths.total.value()
@@ -65,7 +67,13 @@ pub spec fn Entry.has_duration(self, duration: Distribution) -> Bool {
   }
 }
 
-pub fn Entry.is_slot(self) -> Bool { @activity is :visit(_) }
+pub fn Entry.is_slot(self) -> Bool { @activity is :slot(_, _) }
+
+pub fn Entry.is_fixed(self) -> Bool {
+  claim result == (@activity is :slot(_, true))
+
+  @activity is :slot(_, is_fixed) and is_fixed
+}
 
 pub fn Entry.is_break_at(self, time: TimeOfDay) -> Bool {
   @activity is :on_break(length) and @time <= time < @time + length

@@ -144,7 +144,7 @@ fn read_entries(lines: [Line], settings: Template) -> List<EntryLine> {
       fail line.mistake("{clock_text(time)} is during a break")
     }
 
-    entry = Entry { time, activity: :visit(visit), is_fixed }
+    entry = Entry { time, activity: :slot(visit, is_fixed) }
     booked.push(EntryLine { number: line.number, entry })
   }
 

@@ -16,7 +16,7 @@ fn mistake_in(text: Str) -> Text {
 fn entries_in(text: Str) -> Text {
   template_of(text).entries
     .map(entry => match entry.activity {
-      :visit(visit) => "{clock_text(entry.time)} {visit.name}"
+      :slot(visit, _) => "{clock_text(entry.time)} {visit.name}"
       :on_break(length) => "{clock_text(entry.time)} break of {length}"
     })
     .join(", ")
@@ -42,7 +42,7 @@ test "each entry keeps the number of its line" {
 
 test "only the slots that are marked are fixed" {
   template = template_of("{settings}slot 9:15 a fixed\nbreak 9:00-9:15\nslot 9:15 a\nslot 8:00 a\n")
-  expect template.entries.map(entry => entry.is_fixed) == [false, false, true, false]
+  expect template.entries.map(entry => entry.is_fixed()) == [false, false, true, false]
 }
 
 test "a file from Windows is read" {
