@@ -1,12 +1,13 @@
 // Finds the best place for one change to a template.
 import ./forecast { Forecast, same_entries_same_forecast }
 import ./fraction { Fraction, at_most_is_transitive }
+import ./placement { fits_on_average, is_open_time, may_add }
 import ./template { Entry, Length, Limit, Template, TimeOfDay, VisitType }
 
 // The entry to add or to leave out, its position in the template, and the forecast after that.
 pub data Change { entry: Entry, at: Size, forecast: Forecast }
 
-// Tries an extra booking at every time on the grid. Of those that keep every slot within the limit,
+// Tries an extra booking at each time it may have. Of those that keep every slot within the limit,
 // it returns the one that adds the least delay, and the earliest if there's a tie. A delay is the
 // expected minutes of waiting and of overtime, together.
 pub fn best_extra(current: Forecast, visit: VisitType, grid: Length, limit: Limit) -> Change? {
@@ -24,18 +25,14 @@ pub fn best_extra(current: Forecast, visit: VisitType, grid: Length, limit: Limi
 
   // Late times are the quickest to try, and the best so far cuts the earlier trials short.
   var best: ExtraTrial? = none
-  for step in reverse 0..(current.session.end - current.session.start).ceil_div(grid) {
-    // Only a time that `can_book` allowed is ever the best so far.
+  for time in reverse current.session.start..current.session.end {
+    // Only a time that `may_add` allowed is ever the best so far.
     invariant if best is some(trial) {
       is_open_time(trial.extra.entry.time, current, grid)
         and fits_on_average(visit, current.session.end - trial.extra.entry.time)
     }
 
-    time = current.session.start + step * grid
-    if not can_book(current, visit, time) { continue }
-
-    // A whole number of steps from the start is on the grid, and the loop stops short of the end.
-    prove (time - current.session.start) % grid == 0 and time < current.session.end
+    if not may_add(current, grid, visit, time) { continue }
     entry = Entry { time, activity: :slot(copy visit, is_fixed: false) }
     if try_extra(current, entry, limit, best) is some(trial) { best = trial }
   }
@@ -58,30 +55,6 @@ pub spec fn is_safe_extra(extra: Change, current: Forecast, limit: Limit) -> Boo
     }
     and every i, turn in current.turns { (i < extra.at) == (turn.entry.time <= extra.entry.time) }
     and every turn in turns { turn.keeps(limit) }
-}
-
-// The time is within the session, on the grid that counts from its start, and outside every break.
-pub spec fn is_open_time(time: Int, current: Forecast, grid: Length) -> Bool {
-  current.session.start <= time < current.session.end
-    and (time - current.session.start) % grid == 0
-    and every turn in current.turns { not turn.entry.blocks(time) }
-}
-
-// A visit of this type's average length takes no more than this many minutes.
-pub spec fn fits_on_average(visit: VisitType, minutes: Int) -> Bool {
-  visit.lengths.expected_minutes() <= minutes * visit.lengths.total.value()
-}
-
-// A visit of average length has to fit before the session ends. Otherwise the best place would
-// nearly always be the last few minutes, where there's nobody left to delay.
-pub fn can_book(current: Forecast, visit: VisitType, time: TimeOfDay) -> Bool {
-  claim if result { fits_on_average(visit, current.session.end - time) }
-  claim if result {
-    every turn in current.turns { not turn.entry.blocks(time) }
-  }
-
-  visit.lengths.mean().compare(Fraction.whole(current.session.end - time)) <= 0
-    and not current.turns.any(turn => turn.entry.is_break_at(time))
 }
 
 // Returns none as soon as a slot is over the limit, or it has added more delay than `best`. A

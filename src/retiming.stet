@@ -6,8 +6,8 @@
 //   break, since the same work is done and none of it is held back any longer.
 // So if some slots have a good timing at all, booking each in turn as early as it can go is one. A
 // fixed slot is no exception: it just has only one time that it can go.
-import ./advice { can_book, fits_on_average, is_open_time }
 import ./forecast { Forecast, Turn }
+import ./placement { is_allowed, may_move }
 import ./template { Entry, Length, Limit, Template, TimeOfDay, breaks_are_clear }
 
 // A re-timed sheet, which is built up in order of time. Entries are known by their positions in
@@ -51,21 +51,6 @@ spec fn is_slot(sheet: Forecast, at: Int) -> Bool {
 
 spec fn is_fixed_slot(sheet: Forecast, at: Int) -> Bool {
   0 <= at < sheet.turns.size and sheet.turns[at].entry.activity is :slot(_, true)
-}
-
-spec fn is_fixed_time(sheet: Forecast, time: Int) -> Bool {
-  any at, turn in sheet.turns { is_fixed_slot(sheet, at) and turn.entry.time == time }
-}
-
-// It's the entry's own time. Or the entry is a slot that isn't fixed, the time is an open one or a
-// fixed slot's, and a visit of its average length fits there.
-spec fn is_allowed(was: Forecast, grid: Length, at: Int, time: Int) -> Bool {
-  0 <= at < was.turns.size
-    and (time == was.turns[at].entry.time
-      or (was.turns[at].entry.activity is :slot(visit, is_fixed)
-        and not is_fixed
-        and (is_open_time(time, was, grid) or is_fixed_time(was, time))
-        and fits_on_average(visit, was.session.end - time)))
 }
 
 // Both are of the same template.
@@ -256,7 +241,7 @@ fn Retiming.with_least_move(self, slot: Size, later: [Size]) -> Retiming {
 
   var times = List<TimeOfDay>()
   for time in earliest.last_time() + 1..own_time {
-    if @may_have(slot, time) { times.push(time) }
+    if may_move(@was, @grid, slot, time) { times.push(time) }
   }
 
   // The times before `low` leave room, and those from `high` on don't. Each try works out the rest
@@ -303,7 +288,7 @@ fn Retiming.with_slot(self, slot: Size, not_before: TimeOfDay = 0) -> Retiming? 
   for time in max(not_before, @last_time())..@was.session.end {
     invariant sheet.is_like(self) and sheet.stops_before(slot) and sheet.extends(self)
 
-    if not @may_have(slot, time) { continue }
+    if not may_move(@was, @grid, slot, time) { continue }
     sheet.take_breaks_before(time)
     if sheet.now.has_room_at(time, @limit) {
       sheet.book(slot, time)
@@ -312,25 +297,6 @@ fn Retiming.with_slot(self, slot: Size, not_before: TimeOfDay = 0) -> Retiming? 
   }
 
   none
-}
-
-// A slot may keep its own time. Unless it's fixed, it may also go wherever an extra booking of its
-// type could be tried, with each fixed slot's time counting as one on the grid.
-fn Retiming.may_have(self, slot: Size, time: TimeOfDay) -> Bool {
-  claim if result and @was.session.start <= time < @was.session.end {
-    is_allowed(@was, @grid, slot, time)
-  }
-
-  entry = @was.turns[slot].entry
-  time == entry.time
-    or (not entry.is_fixed()
-      and ((time - @was.session.start) % @grid == 0 or @has_fixed_slot_at(time))
-      and entry.activity is :slot(visit, _)
-      and can_book(@was, visit, time))
-}
-
-fn Retiming.has_fixed_slot_at(self, time: TimeOfDay) -> Bool {
-  @was.turns.any(turn => turn.entry.time == time and turn.entry.is_fixed())
 }
 
 fn Retiming.last_time(self) -> TimeOfDay { @now.turns.last()?.entry.time else @was.session.start }

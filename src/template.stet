@@ -24,7 +24,7 @@ pub data Limit { long_wait: TimeOfDay, chance: Chance }
 pub data Template {
   session: Period,
   limit: Limit,
-  grid: Length,  // the minutes between the times that an extra booking may have
+  grid: Length,  // the minutes between the times for an extra booking or a re-timed slot
   visit_types: List<VisitType>,
   entries: List<Entry>,  // in the order that the clinician takes them
 }
