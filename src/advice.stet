@@ -2,10 +2,11 @@
 import ./forecast { Forecast, same_entries_same_forecast }
 import ./fraction { Fraction, at_most_is_transitive }
 import ./placement { fits_on_average, is_open_time, may_add }
-import ./template { Entry, Length, Limit, Template, TimeOfDay, VisitType }
+import ./template { Entry, EntryIndex, Length, Limit, Template, TimeOfDay, VisitType }
 
-// The entry to add or to leave out, its position in the template, and the forecast after that.
-pub data Change { entry: Entry, at: Size, forecast: Forecast }
+// The entry to add or to leave out, its position in the template that has it, and the forecast
+// after the change.
+pub data Change { entry: Entry, entry_index: EntryIndex, forecast: Forecast }
 
 // Tries an extra booking at each time it may have. Of those that keep every slot within the limit,
 // it returns the one that adds the least delay, and the earliest if there's a tie. A delay is the
@@ -48,12 +49,14 @@ pub spec fn is_safe_extra(extra: Change, current: Forecast, limit: Limit) -> Boo
   turns = extra.forecast.turns
   extra.forecast.session == current.session
     and extra.forecast.horizon == current.horizon
-    and extra.at < turns.size == current.turns.size + 1
-    and turns[extra.at].entry == extra.entry
+    and extra.entry_index < turns.size == current.turns.size + 1
+    and turns[extra.entry_index].entry == extra.entry
     and every i, turn in current.turns {
-      turns[if i < extra.at { i } else { i + 1 }].entry == turn.entry
+      turns[if i < extra.entry_index { i } else { i + 1 }].entry == turn.entry
     }
-    and every i, turn in current.turns { (i < extra.at) == (turn.entry.time <= extra.entry.time) }
+    and every i, turn in current.turns {
+      (i < extra.entry_index) == (turn.entry.time <= extra.entry.time)
+    }
     and every turn in turns { turn.keeps(limit) }
 }
 
@@ -64,29 +67,31 @@ fn try_extra(current: Forecast, entry: Entry, limit: Limit, best: ExtraTrial?) -
     is_safe_extra(trial.extra, current, limit) and trial.extra.entry == entry
   }
 
-  at = current.turns.find_where(turn => turn.entry.time > entry.time) else current.turns.size
-  var forecast = current.first(at)
+  entry_index =
+    current.turns.find_where(turn => turn.entry.time > entry.time) else current.turns.size
+  var forecast = current.first(entry_index)
   forecast.push(entry)
   if not forecast.turns.all(turn => turn.is_within(limit)) { return none }
 
-  var added_delay = forecast.turns[at].patient_wait()
-  for later in at..current.turns.size {
-    invariant forecast.turns.size == later + 1 and forecast.turns[at].entry == entry
-    invariant every i in 0..later {
-      forecast.turns[if i < at { i } else { i + 1 }].entry == current.turns[i].entry
+  var added_delay = forecast.turns[entry_index].patient_wait()
+  for current_index in entry_index..current.turns.size {
+    invariant forecast.turns.size == current_index + 1
+      and forecast.turns[entry_index].entry == entry
+    invariant every i in 0..current_index {
+      forecast.turns[if i < entry_index { i } else { i + 1 }].entry == current.turns[i].entry
     }
 
     if loses_to(best, added_delay) { return none }
-    before = current.turns[later]
+    before = current.turns[current_index]
     forecast.push(before.entry)
-    after = forecast.turns[later + 1]
+    after = forecast.turns[current_index + 1]
     if not after.is_within(limit) { return none }
     added_delay = added_delay.add(increase(before.patient_wait(), after.patient_wait()))
   }
 
   added_delay = added_delay.add(increase(current.overtime(), forecast.overtime()))
   if loses_to(best, added_delay) { return none }
-  ExtraTrial { extra: Change { entry, at, forecast }, added_delay }
+  ExtraTrial { extra: Change { entry, entry_index, forecast }, added_delay }
 }
 
 fn loses_to(best: ExtraTrial?, added_delay: Fraction) -> Bool {
@@ -103,7 +108,7 @@ pub fn best_gap(current: Forecast, limit: Limit) -> Change? {
   claim if result is some(gap) { is_one_slot_less(gap, current) }
 
   // Nobody is told to give up a fixed slot.
-  claim if result is some(gap) { not current.turns[gap.at].entry.is_fixed() }
+  claim if result is some(gap) { not current.turns[gap.entry_index].entry.is_fixed() }
 
   // Giving up a slot never leaves the worst one worse off.
   claim if result is some(gap) {
@@ -112,12 +117,12 @@ pub fn best_gap(current: Forecast, limit: Limit) -> Change? {
 
   var best: Change? = none, least = Strain.of(current, limit)
   spec worst_now = least.worst_chance
-  for at, turn in current.turns {
+  for entry_index, turn in current.turns {
     // The least strain so far never has a worse slot than the template does.
     invariant least.worst_chance.is_at_most(worst_now)
 
     if not turn.entry.is_slot() or turn.entry.is_fixed() { continue }
-    if try_gap(current, at, limit, least) is some(trial) {
+    if try_gap(current, entry_index, limit, least) is some(trial) {
       proof at_most_is_transitive(trial.strain.worst_chance, least.worst_chance, worst_now)
       best = trial.gap
       least = trial.strain
@@ -130,31 +135,34 @@ pub fn best_gap(current: Forecast, limit: Limit) -> Change? {
 // Returns whether some fixed slot would ease the session, if it could be left unbooked.
 pub fn fixed_gap_would_help(current: Forecast, limit: Limit) -> Bool {
   strain_now = Strain.of(current, limit)
-  any at, turn in current.turns {
-    turn.entry.is_fixed() and try_gap(current, at, limit, strain_now) is not none
+  any entry_index, turn in current.turns {
+    turn.entry.is_fixed() and try_gap(current, entry_index, limit, strain_now) is not none
   }
 }
 
 data GapTrial { gap: Change, strain: Strain }
 
 // Returns none unless leaving this slot unbooked gives less strain than `to_beat`.
-fn try_gap(current: Forecast, at: Size, limit: Limit, to_beat: Strain) -> GapTrial? {
-  forecast = current.without(at)
+fn try_gap(current: Forecast, entry_index: EntryIndex, limit: Limit, to_beat: Strain) -> GapTrial? {
+  forecast = current.without(entry_index)
   strain = Strain.of(forecast, limit)
   if not strain.is_less_than(to_beat) { return none }
-  GapTrial { gap: Change { entry: current.turns[at].entry, at, forecast }, strain }
+  GapTrial {
+    gap: Change { entry: current.turns[entry_index].entry, entry_index, forecast },
+    strain,
+  }
 }
 
 // The entry that's named is a slot, and the forecast is of the same session without just that one.
 pub spec fn is_one_slot_less(gap: Change, current: Forecast) -> Bool {
-  gap.at < current.turns.size
-    and gap.entry == current.turns[gap.at].entry
+  gap.entry_index < current.turns.size
+    and gap.entry == current.turns[gap.entry_index].entry
     and gap.entry.activity is :slot(_, _)
     and gap.forecast.session == current.session
     and gap.forecast.horizon == current.horizon
     and gap.forecast.turns.size == current.turns.size - 1
     and every i, turn in gap.forecast.turns {
-      turn.entry == current.turns[if i < gap.at { i } else { i + 1 }].entry
+      turn.entry == current.turns[if i < gap.entry_index { i } else { i + 1 }].entry
     }
 }
 
@@ -168,7 +176,7 @@ pub proof fn gap_matches_edited_template(
 ) {
   require before.covers(template.entries), is_one_slot_less(gap, before)
   require after.session == before.session, after.horizon == before.horizon
-  require after.covers(template.entries.without(gap.at))
+  require after.covers(template.entries.without(gap.entry_index))
   claim gap.forecast == after
 
   same_entries_same_forecast(gap.forecast, after)

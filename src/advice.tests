@@ -98,5 +98,5 @@ test "the best gap matches the model's" (drawn: model.Clinic) {
   clinic = each(drawn, drawn.with_none_fixed())
   template = template_of(clinic.text())
   gap = best_gap(Forecast.of(template), template.limit)
-  expect gap.map(change => Int(change.at)) == clinic.best_gap_position()
+  expect gap.map(change => Int(change.entry_index)) == clinic.best_gap_position()
 }

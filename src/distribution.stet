@@ -256,8 +256,10 @@ fn add_scaled(edit sums: List<Nat>, weights: [Nat], shift: Size, factor: Nat) {
       == weight_in(old sums, minutes) + factor.value() * weight_in(weights, minutes - shift)
   }
 
-  for at, weight in weights {
-    if not weight.is_zero() { sums[at + shift] = sums[at + shift].add(factor.mul(weight)) }
+  for minutes, weight in weights {
+    if not weight.is_zero() {
+      sums[minutes + shift] = sums[minutes + shift].add(factor.mul(weight))
+    }
   }
 }
 

@@ -2,7 +2,7 @@
 import ./abridged_distribution { AbridgedDistribution }
 import ./distribution { Distribution }
 import ./fraction { Fraction }
-import ./template { Entry, Limit, Period, Template, TimeOfDay }
+import ./template { Entry, EntryIndex, Limit, Period, Template, TimeOfDay }
 import ./spec_distribution { after_minus_up_to }
 
 // How one slot or break may go. Its minutes count from the entry's own time.
@@ -22,7 +22,8 @@ pub type Turn {
   // Nothing but its entry and its wait goes into it.
   claim @duration == @entry.duration() and @backlog == @wait.plus(@duration)
 
-// The turns are frozen so that forecasts of similar templates can share the ones that they agree
+// There's a turn for each of a template's entries, so an `entry_index` is a position in either
+// list. The turns are frozen so that forecasts of similar templates can share those that they agree
 // on.
 pub type Forecast {
   pub readonly session: Period,
@@ -61,15 +62,19 @@ pub spec fn follows(turn: Turn, previous: Turn) -> Bool {
 }
 
 // No visit starts before its appointment, or while the one before it may still be going on.
-pub proof fn no_early_or_overlapping_start(forecast: Forecast, at: Int, time: Int) {
-  require 0 <= at < forecast.turns.size
-  claim if time < forecast.turns[at].entry.time { forecast.turns[at].started_by(time) == 0 }
-  claim if at > 0 {
-    forecast.turns[at].started_by(time) <= forecast.turns[at - 1].finished_by(time)
+pub proof fn no_early_or_overlapping_start(forecast: Forecast, entry_index: Int, time: Int) {
+  require 0 <= entry_index < forecast.turns.size
+  claim if time < forecast.turns[entry_index].entry.time {
+    forecast.turns[entry_index].started_by(time) == 0
   }
 
-  if at > 0 {
-    (turn, previous) = (forecast.turns[at], forecast.turns[at - 1])
+  claim if entry_index > 0 {
+    forecast.turns[entry_index].started_by(time)
+      <= forecast.turns[entry_index - 1].finished_by(time)
+  }
+
+  if entry_index > 0 {
+    (turn, previous) = (forecast.turns[entry_index], forecast.turns[entry_index - 1])
     elapsed = turn.entry.time - previous.entry.time
     after_minus_up_to(previous.backlog.full, elapsed, time - turn.entry.time)
   }
@@ -124,16 +129,16 @@ pub fn Forecast.first(self, count: Size) -> Forecast {
 }
 
 // Returns the forecast for all of the entries but the one at this position.
-pub fn Forecast.without(self, at: Size) -> Forecast {
-  require at < @turns.size
+pub fn Forecast.without(self, entry_index: EntryIndex) -> Forecast {
+  require entry_index < @turns.size
   claim result.session == @session and result.horizon == @horizon
   claim result.turns.size == @turns.size - 1
   claim every i, turn in result.turns {
-    turn.entry == @turns[if i < at { i } else { i + 1 }].entry
+    turn.entry == @turns[if i < entry_index { i } else { i + 1 }].entry
   }
 
-  var forecast = @first(at)
-  for later in @turns[at + 1..] { forecast.push(later.entry) }
+  var forecast = @first(entry_index)
+  for later in @turns[entry_index + 1..] { forecast.push(later.entry) }
   forecast
 }
 
@@ -206,18 +211,18 @@ pub fn Forecast.opening_idle(self) -> Size {
 }
 
 // Returns the minutes from this turn's time to the next one's, or to the session's end.
-pub fn Forecast.minutes_allowed(self, at: Size) -> Size {
-  @turns[at].minutes_until(@turns.get(at + 1)?.entry.time else @session.end)
+pub fn Forecast.minutes_allowed(self, entry_index: EntryIndex) -> Size {
+  @turns[entry_index].minutes_until(@turns.get(entry_index + 1)?.entry.time else @session.end)
 }
 
 // Returns how many of the minutes allowed for this turn are expected to be idle.
-pub fn Forecast.idle_after(self, at: Size) -> Fraction {
-  @turns[at].backlog.mean_below(@minutes_allowed(at))
+pub fn Forecast.idle_after(self, entry_index: EntryIndex) -> Fraction {
+  @turns[entry_index].backlog.mean_below(@minutes_allowed(entry_index))
 }
 
 // Returns the expected minutes of this turn that fall after the session's end.
-pub fn Forecast.overtime_in(self, at: Size) -> Fraction {
-  turn = @turns[at]
+pub fn Forecast.overtime_in(self, entry_index: EntryIndex) -> Fraction {
+  turn = @turns[entry_index]
   left = turn.minutes_until(@session.end)
   turn.backlog.mean_above(left).checked_sub(turn.wait.mean_above(left))
     else panic("a turn doesn't end before it starts")
@@ -226,7 +231,7 @@ pub fn Forecast.overtime_in(self, at: Size) -> Fraction {
 // Returns the expected idle minutes in the whole session.
 pub fn Forecast.idle(self) -> Fraction {
   var sum = Fraction.whole(@opening_idle())
-  for at in 0..@turns.size { sum = sum.add(@idle_after(at)) }
+  for entry_index in 0..@turns.size { sum = sum.add(@idle_after(entry_index)) }
   sum
 }
 

@@ -2,7 +2,7 @@
 // be within the limit there is for the callers to find out.
 import ./forecast { Forecast }
 import ./fraction { Fraction }
-import ./template { Length, TimeOfDay, VisitType }
+import ./template { EntryIndex, Length, TimeOfDay, VisitType }
 
 // An extra booking goes on the grid, which counts from the session's start.
 pub fn may_add(sheet: Forecast, grid: Length, visit: VisitType, time: TimeOfDay) -> Bool {
@@ -15,7 +15,7 @@ pub fn may_add(sheet: Forecast, grid: Length, visit: VisitType, time: TimeOfDay)
 
 // A slot may keep its own time. Unless it's fixed, it may also go wherever an extra booking of its
 // type may, with each fixed slot's time counting as one on the grid.
-pub fn may_move(sheet: Forecast, grid: Length, entry_index: Size, time: TimeOfDay) -> Bool {
+pub fn may_move(sheet: Forecast, grid: Length, entry_index: EntryIndex, time: TimeOfDay) -> Bool {
   claim if result and sheet.session.start <= time < sheet.session.end {
     is_allowed(sheet, grid, entry_index, time)
   }

@@ -5,7 +5,7 @@ import ./forecast { Forecast }
 import ./fraction { Fraction }
 import ./notation { Notation }
 import ./retiming { Retiming }
-import ./template { Entry, Limit, Template, clock_text }
+import ./template { Entry, EntryIndex, Limit, Template, clock_text }
 
 pub fn write(template: Template, notation: Notation) -> Text {
   forecast = Forecast.of(template)
@@ -23,9 +23,9 @@ pub fn write(template: Template, notation: Notation) -> Text {
 pub fn write_waits(template: Template, notation: Notation) -> Text {
   forecast = Forecast.in_full(template)
   var rows: List<List<Text>> = [["Time", "Visit", "Wait", "Chance"]]
-  for at, turn in forecast.turns {
+  for entry_index, turn in forecast.turns {
     if not turn.entry.is_slot() { continue }
-    name = label(turn.entry) + order_text(forecast, at)
+    name = label(turn.entry) + order_text(forecast, entry_index)
     for wait in turn.wait.outcomes() {
       rows.push([clock_text(turn.entry.time), name, "{wait.minutes}", notation.chance(wait.chance)])
     }
@@ -60,16 +60,16 @@ fn slot_table(forecast: Forecast, limit: Limit, notation: Notation) -> Text {
     rows.push([clock_text(forecast.session.start), "(unbooked)", "", "", "", "", idle])
   }
 
-  for at, turn in forecast.turns {
+  for entry_index, turn in forecast.turns {
     var row: List<Text> = [
       clock_text(turn.entry.time),
       label(turn.entry),
-      "{forecast.minutes_allowed(at)}",
+      "{forecast.minutes_allowed(entry_index)}",
       notation.minutes(turn.duration.mean()),
       notation.minutes(turn.wait.mean()),
       if turn.entry.is_slot() { notation.chance(turn.long_wait_chance(limit)) } else { "" },
-      notation.minutes(forecast.idle_after(at)),
-      notation.minutes(forecast.overtime_in(at)),
+      notation.minutes(forecast.idle_after(entry_index)),
+      notation.minutes(forecast.overtime_in(entry_index)),
     ]
     if not turn.is_within(limit) { row.push("over limit") }
     rows.push(row)
@@ -106,7 +106,7 @@ fn advice_table(forecast: Forecast, template: Template, notation: Notation) -> T
     name = "extra {visit.name}"
     rows.push(match advice.best_extra(forecast, visit, template.grid, template.limit) {
       some(extra) => {
-        place = clock_text(extra.entry.time) + order_text(extra.forecast, extra.at)
+        place = clock_text(extra.entry.time) + order_text(extra.forecast, extra.entry_index)
         summary_row(name, place, extra.forecast, template.limit, notation)
       }
       none => [name, "no room"]
@@ -115,7 +115,8 @@ fn advice_table(forecast: Forecast, template: Template, notation: Notation) -> T
 
   rows.push(match advice.best_gap(forecast, template.limit) {
     some(gap) => {
-      place = "{clock_text(gap.entry.time)} {label(gap.entry)}{order_text(forecast, gap.at)}"
+      place =
+        "{clock_text(gap.entry.time)} {label(gap.entry)}{order_text(forecast, gap.entry_index)}"
       summary_row("gap", place, gap.forecast, template.limit, notation)
     }
     none if advice.fixed_gap_would_help(forecast, template.limit) => ["gap", "only fixed slots"]
@@ -200,9 +201,9 @@ fn label(entry: Entry) -> Text {
 
 // Tells apart slots that share a time by the order in which they're seen, as in " (2 of 3)". It's
 // empty for a slot that has its time to itself.
-fn order_text(forecast: Forecast, at: Size) -> Text {
-  time = forecast.turns[at].entry.time
+fn order_text(forecast: Forecast, entry_index: EntryIndex) -> Text {
+  time = forecast.turns[entry_index].entry.time
   sharing = forecast.turns.count(turn => turn.entry.time == time)
-  ahead = forecast.turns[..at].count(turn => turn.entry.time == time)
+  ahead = forecast.turns[..entry_index].count(turn => turn.entry.time == time)
   if sharing == 1 { "" } else { " ({ahead + 1} of {sharing})" }
 }

@@ -17,6 +17,7 @@ pub type Activity = slot(visit: VisitType, is_fixed: Bool) | on_break(Length)
 
 // A slot or a break.
 pub data Entry { time: TimeOfDay, activity: Activity }
+pub type EntryIndex = Size  // a position in a template's entries, counting both slots and breaks
 
 // No slot should have more than `chance` of a wait of more than `long_wait` minutes.
 pub data Limit { long_wait: TimeOfDay, chance: Chance }

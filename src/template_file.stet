@@ -4,7 +4,8 @@ import unicode
 import ./fraction { Chance }
 import ./statement { Statement }
 import ./template {
-  Entry, Length, Limit, Period, Template, TimeOfDay, VisitType, breaks_are_clear, clock_text,
+  Entry, EntryIndex, Length, Limit, Period, Template, TimeOfDay, VisitType, breaks_are_clear,
+  clock_text,
 }
 
 const default_grid: Length = 5
@@ -39,7 +40,7 @@ pub fn parse(text: Str) -> TemplateFile {
 }
 
 // Returns the line that this one of the template's entries was read from. The first line is 1.
-pub fn TemplateFile.line_number(self, entry_index: Size) -> Int { @line_numbers[entry_index] }
+pub fn TemplateFile.line_number(self, entry_index: EntryIndex) -> Int { @line_numbers[entry_index] }
 
 fn parse_lines(text: Str) -> List<Line> {
   var lines = List<Line>()
