@@ -5,6 +5,7 @@ import ./forecast { Forecast }
 import ./fraction { Fraction }
 import ./notation { Notation }
 import ./retiming { Retiming }
+import ./summary { Summary }
 import ./template { Entry, EntryIndex, Limit, Template, clock_text }
 
 pub fn write(template: Template, notation: Notation) -> Text {
@@ -39,7 +40,7 @@ pub fn write_retimed(template: Template, retiming: Retiming, notation: Notation)
   sections = [
     heading(template, notation),
     moves(retiming, template.limit, notation),
-    comparison(retiming, template.limit, notation),
+    comparison(retiming, template, notation),
   ]
 
   sections.join("\n")
@@ -97,33 +98,28 @@ fn verdict(forecast: Forecast, limit: Limit) -> Text {
 
 // Each row is the whole session after that change alone.
 fn advice_table(forecast: Forecast, template: Template, notation: Notation) -> Text {
-  var rows: List<List<Text>> = [
-    summary_heading("One change", "Best place", forecast),
-    summary_row("none", "", forecast, template.limit, notation),
-  ]
-
+  var summary = Summary(template, notation)
+  summary.add_sheet("none", "", forecast)
   for visit in template.visit_types {
     name = "extra {visit.name}"
-    rows.push(match advice.best_extra(forecast, visit, template.grid, template.limit) {
-      some(extra) => {
-        place = clock_text(extra.entry.time) + order_text(extra.forecast, extra.entry_index)
-        summary_row(name, place, extra.forecast, template.limit, notation)
-      }
-      none => [name, "no room"]
-    })
+    if advice.best_extra(forecast, visit, template.grid, template.limit) is some(extra) {
+      place = clock_text(extra.entry.time) + order_text(extra.forecast, extra.entry_index)
+      summary.add_sheet(name, place, extra.forecast)
+    } else {
+      summary.add_note(name, "no room")
+    }
   }
 
-  rows.push(match advice.best_gap(forecast, template.limit) {
-    some(gap) => {
-      place =
-        "{clock_text(gap.entry.time)} {label(gap.entry)}{order_text(forecast, gap.entry_index)}"
-      summary_row("gap", place, gap.forecast, template.limit, notation)
-    }
-    none if advice.fixed_gap_would_help(forecast, template.limit) => ["gap", "only fixed slots"]
-    none => ["gap", "not needed"]
-  })
+  if advice.best_gap(forecast, template.limit) is some(gap) {
+    slot_name = label(gap.entry) + order_text(forecast, gap.entry_index)
+    summary.add_sheet("gap", "{clock_text(gap.entry.time)} {slot_name}", gap.forecast)
+  } else if advice.fixed_gap_would_help(forecast, template.limit) {
+    summary.add_note("gap", "only fixed slots")
+  } else {
+    summary.add_note("gap", "not needed")
+  }
 
-  unicode.format_table(rows, [:left, :left, :right, :right, :right, :right, :right])
+  summary.write("One change", "Best place", detail_align: :left)
 }
 
 // A table of what becomes of each slot, and then a count of the changes.
@@ -154,43 +150,14 @@ fn move_text(minutes: Int) -> Text {
   if minutes == 0 { "" } else if minutes > 0 { "+{minutes}" } else { "{minutes}" }
 }
 
-fn comparison(retiming: Retiming, limit: Limit, notation: Notation) -> Text {
-  rows: List<List<Text>> = [
-    summary_heading("Sheet", "Slots", retiming.was),
-    summary_row("was", "{slot_count(retiming.was)}", retiming.was, limit, notation),
-    summary_row("now", "{slot_count(retiming.now)}", retiming.now, limit, notation),
-  ]
-
-  unicode.format_table(rows, [:left, :right, :right, :right, :right, :right, :right])
+fn comparison(retiming: Retiming, template: Template, notation: Notation) -> Text {
+  var summary = Summary(template, notation)
+  summary.add_sheet("was", "{slot_count(retiming.was)}", retiming.was)
+  summary.add_sheet("now", "{slot_count(retiming.now)}", retiming.now)
+  summary.write("Sheet", "Slots", detail_align: :right)
 }
 
 fn slot_count(forecast: Forecast) -> Size { forecast.turns.count(turn => turn.entry.is_slot()) }
-
-// No change adds or removes a break, so any row's forecast gives the same columns.
-fn summary_heading(name: Str, detail: Str, forecast: Forecast) -> List<Text> {
-  var row: List<Text> = [name, detail, "Worst slot", "Total wait", "Idle", "Overtime"]
-  if forecast.break_late() is not none { row.push("Break late") }
-  row
-}
-
-fn summary_row(
-  name: Str,
-  detail: Str,
-  forecast: Forecast,
-  limit: Limit,
-  notation: Notation,
-) -> List<Text> {
-  var row: List<Text> = [
-    name,
-    detail,
-    notation.chance(forecast.worst_chance(limit)),
-    notation.minutes(forecast.total_wait()),
-    notation.minutes(forecast.idle()),
-    notation.minutes(forecast.overtime()),
-  ]
-  if forecast.break_late() is some(late) { row.push(notation.minutes(late)) }
-  row
-}
 
 fn label(entry: Entry) -> Text {
   match entry.activity {
