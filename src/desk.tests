@@ -57,3 +57,8 @@ pub fn split_row(line: Str, count: Int) -> (Text, Text) {
   words = line.words().list()
   (words[..words.size - count].join(" "), words[words.size - count..].join(" "))
 }
+
+// Returns the lines, with one space between columns.
+pub fn without_padding(text: Str) -> List<Text> {
+  text.lines().map(line => line.words().list().join(" "))
+}

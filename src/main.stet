@@ -5,9 +5,11 @@ import system
 import ./notation { Notation }
 import ./report
 import ./retiming { FixedOverLimit, Retiming }
+import ./retiming_report
 import ./rewrite
 import ./template { clock_text }
 import ./template_file { InvalidTemplate, TemplateFile }
+import ./waits_report
 
 // Prints the exact waiting odds for each slot of a clinic's appointment template.
 data Options {
@@ -61,7 +63,7 @@ fn write_output(file: TemplateFile, options: Options) -> Output {
   if options.retime or options.rewrite {
     retiming = Retiming.of(file.template)
     if options.retime {
-      Output { text: report.write_retimed(file.template, retiming, notation) }
+      Output { text: retiming_report.write(file.template, retiming, notation) }
     } else {
       Output {
         text: rewrite.write(file, retiming),
@@ -69,7 +71,7 @@ fn write_output(file: TemplateFile, options: Options) -> Output {
       }
     }
   } else if options.waits {
-    Output { text: report.write_waits(file.template, notation) }
+    Output { text: waits_report.write(file.template, notation) }
   } else {
     Output { text: report.write(file.template, notation) }
   }

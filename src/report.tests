@@ -1,16 +1,12 @@
 import tasks
-import ./desk
+import ./desk { without_padding }
 import ./model
 import ./model_report { Printer }
-import ./model_retiming { BusyClinic }
+import ./retiming_report { retimed }
 import ./template_file { template_of }
 
 fn report_of(lines: Str, notation: Notation = :rounded) -> Text {
   write(template_of("session 8:00-8:40\nlong-wait 0\nlimit 25%\n{lines}"), notation)
-}
-
-fn retimed(template: Template, notation: Notation) -> Text {
-  write_retimed(template, Retiming.of(template), notation)
 }
 
 test "the table has a row for each slot and break, and for an unbooked start" {
@@ -70,34 +66,9 @@ test "an extra double booking says where it goes among the slots at its time" {
   expect without_padding(report).has("extra long 08:00 (2 of 2) 0.0% 5.0 0.0 0.0")
 }
 
-test "the waits of a double booking are told apart" {
-  text = "session 8:00-9:00\nlong-wait 5\nlimit 25%\nvisit a 10\n"
-    + "slot 8:00 a\nslot 8:00 a\nslot 8:30 a"
-  expect without_padding(write_waits(template_of(text), :rounded))[1..]
-    == ["08:00 a (1 of 2) 0 100.0%", "08:00 a (2 of 2) 10 100.0%", "08:30 a 0 100.0%"]
-}
-
 test "exact figures are fractions in lowest terms" {
   expect report_of("visit a 20 25 31\nslot 8:00 a\nslot 8:20 a", :exact)
     .contains("08:20  a           20   76/3  16/3        2/3     0      32/3  over limit\n")
-}
-
-test "the waiting chances that are printed for each slot total exactly one" (
-  drawn: model.Clinic,
-  is_crowded: Bool,
-) {
-  clinic = if is_crowded { desk.crowded(drawn) } else { drawn }
-  var sums = Map<Text, Fraction>()
-  for line in write_waits(template_of(clinic.text()), :exact).lines()[1..] {
-    (slot, _) = desk.split_row(line, 2)
-    (_, word) = desk.split_row(line, 1)
-    chance = Fraction.parse(if word == "1" { "1/1" } else { word }) else panic("that's a chance")
-    edit sum = sums.get_or_insert(slot, Fraction.whole(0))
-    sum = sum.add(chance)
-  }
-
-  expect sums.all((_, sum) => sum.exact_text() == "1")
-  expect sums.size == clinic.bookings().count(each => each.is_slot())
 }
 
 test "however the desk follows a suggestion, it gets the figures beside it" (
@@ -118,27 +89,10 @@ test "however the desk follows a suggestion, it gets the figures beside it" (
   }
 }
 
-fn without_padding(text: Str) -> List<Text> {
-  text.lines().map(line => line.words().list().join(" "))
-}
-
 test "every word and figure of the report matches the model's" (printer: Printer) {
   template = template_of(printer.clinic.text())
   notation: Notation = if printer.is_exact { :exact } else { :rounded }
   expect without_padding(write(template, notation)) == printer.report()
-  expect without_padding(write_waits(template, notation)) == printer.waits()
-}
-
-test "every word and figure of a re-timed sheet matches the model's" (
-  busy: BusyClinic,
-  is_busy: Bool,
-  is_exact: Bool,
-) {
-  clinic = model_retiming.without_clashes(if is_busy { busy.clinic() } else { busy.base })
-  printer = Printer { clinic, is_exact }
-  template = template_of(printer.clinic.text())
-  notation: Notation = if is_exact { :exact } else { :rounded }
-  expect without_padding(retimed(template, notation)) == printer.retimed()
 }
 
 type RareLength = Int where 60 <= it <= 1440

@@ -1,6 +1,7 @@
 import ./desk
 import ./model_typed { Typed }
 import ./report
+import ./retiming_report
 import ./template_file { template_of }
 
 fn rewritten(text: Str) -> Text {
@@ -45,8 +46,7 @@ fn figures(output: Str, name: Str, count: Int) -> Text {
 
 test "the report on a rewritten template has the figures for now, and no slot over" (typed: Typed) {
   text = typed.text(typed.lines())
-  template = template_of(text)
-  retimed = report.write_retimed(template, Retiming.of(template), :exact)
+  retimed = retiming_report.retimed(template_of(text), :exact)
   saved = rewritten(text)
   checked = report.write(template_of(saved), :exact)
   count = if text.contains("break") { 5 } else { 4 }
