@@ -19,6 +19,13 @@ pub fn BusyClinic.clinic(self) -> Clinic {
   Clinic { ..@base, slots: copy @slots[..], long_wait: @long_wait, limit: @limit, grid: @grid }
 }
 
+// A clinic, busy or not, whose fixed slots don't rule out re-timing.
+pub data RetimableClinic { busy: BusyClinic, is_busy: Bool }
+
+pub fn RetimableClinic.clinic(self) -> Clinic {
+  without_clashes(if @is_busy { @busy.clinic() } else { @busy.base })
+}
+
 pub fn slots_of(clinic: Clinic) -> List<Booking> {
   clinic.bookings().filter(each => each.is_slot())
 }

@@ -1,6 +1,6 @@
 // A model clinic as a file, and what --rewrite should make of it.
 import ./model { Clinic }
-import ./model_retiming { BusyClinic }
+import ./model_retiming { RetimableClinic }
 
 const endings = ["\n", "\r\n", "\r", "\u{85}", "\u{2028}", "\u{2029}"]
 
@@ -9,11 +9,9 @@ data LineStyle { is_indented: Bool, has_blank_line_after: Bool, ending: Ending }
 
 // A clinic as the desk might type it. Its slots come first, in no order, and each line has its
 // number as a comment.
-pub data Typed { busy: BusyClinic, is_busy: Bool, styles: [LineStyle; 14], has_mark: Bool }
+pub data Typed { drawn: RetimableClinic, styles: [LineStyle; 14], has_mark: Bool }
 
-fn Typed.clinic(self) -> Clinic {
-  model_retiming.without_clashes(if @is_busy { @busy.clinic() } else { @busy.base })
-}
+pub fn Typed.clinic(self) -> Clinic { @drawn.clinic() }
 
 pub fn Typed.lines(self) -> List<Text> {
   plain = @clinic().text()

@@ -26,8 +26,8 @@ test "looking for room for a slot that's left out doesn't use up the time before
     == [true, false, true]
 }
 
-fn timed(lines: Str) -> Text {
-  new_times(strict + lines).map(time => time.map(each => clock_text(each)) else "out").join(" ")
+fn timed(lines: Str, settings: Str = strict) -> Text {
+  new_times(settings + lines).map(time => time.map(each => clock_text(each)) else "out").join(" ")
 }
 
 test "a slot moves no later than it has to" {
@@ -65,8 +65,9 @@ test "a fixed slot may be off the grid, or too late for its average length" {
 
 test "an earlier slot is left out to make room for a fixed one, even one that's not next" {
   expect timed("slot 8:00 long\nslot 8:10 a\nslot 8:30 a fixed") == "out 08:10 08:30"
-  lines = "slot 8:00 long\nslot 8:35 a fixed\nslot 8:40 a fixed"
-  expect new_times(strict.replace("long-wait 0", "long-wait 5") + lines) == [none, 515, 520]
+  settings = strict.replace("long-wait 0", "long-wait 5")
+  expect timed("slot 8:00 long\nslot 8:35 a fixed\nslot 8:40 a fixed", settings)
+    == "out 08:35 08:40"
 }
 
 test "a slot doesn't pass a fixed one, even if there's room on the other side" {
@@ -76,25 +77,25 @@ test "a slot doesn't pass a fixed one, even if there's room on the other side" {
 }
 
 test "a slot may come to share a fixed one's time, on either side of it" {
-  text = "session 8:00-9:00\nlong-wait 10\nlimit 0%\ngrid 30\nvisit a 10\nvisit b 25\n"
-  expect new_times("{text}slot 8:00 b\nslot 8:05 a\nslot 8:30 a fixed") == [480, 510, 510]
-  expect new_times("{text}slot 8:30 a fixed\nslot 8:45 b\nslot 8:55 a") == [510, 510, 535]
+  settings = "session 8:00-9:00\nlong-wait 10\nlimit 0%\ngrid 30\nvisit a 10\nvisit b 25\n"
+  expect timed("slot 8:00 b\nslot 8:05 a\nslot 8:30 a fixed", settings) == "08:00 08:30 08:30"
+  expect timed("slot 8:30 a fixed\nslot 8:45 b\nslot 8:55 a", settings) == "08:30 08:30 08:55"
 }
 
 test "a fixed slot's time is open off the grid too, if the average length fits" {
-  text = "long-wait 13\nlimit 0%\ngrid 60\nvisit a 10\nvisit b 20 22\n"
-    + "slot 8:39 a fixed\nslot 8:55 b\nslot 8:58 a\n"
-  expect new_times("{text}session 8:00-9:00") == [519, 519, 538]
-  expect new_times("{text}session 8:00-8:59") == [519, 535, none]
+  settings = "long-wait 13\nlimit 0%\ngrid 60\nvisit a 10\nvisit b 20 22\n"
+  slots = "slot 8:39 a fixed\nslot 8:55 b\nslot 8:58 a\n"
+  expect timed("{slots}session 8:00-9:00", settings) == "08:39 08:39 08:58"
+  expect timed("{slots}session 8:00-8:59", settings) == "08:39 08:55 out"
 }
 
 test "there's no re-timed sheet if the fixed slots alone put one of them over the limit" {
   expect timed(
     "slot 8:00 a\nslot 8:10 a fixed\nslot 8:19 a fixed\nslot 8:20 a fixed"
-  ) fails FixedOverLimit { entry_index: 2, time: 499 }
+  ) fails FixedOverLimit { entry_index: 2, time: 8 * 60 + 19 }
   expect timed("slot 8:15 a fixed\nbreak 8:20-8:30\nslot 8:30 a fixed") fails FixedOverLimit {
     entry_index: 2,
-    time: 510,
+    time: 8 * 60 + 30,
   }
 }
 

@@ -1,4 +1,5 @@
 import ./desk
+import ./model_report { Printer }
 import ./model_typed { Typed }
 import ./report
 import ./retiming_report
@@ -49,7 +50,7 @@ test "the report on a rewritten template has the figures for now, and no slot ov
   retimed = retiming_report.retimed(template_of(text), :exact)
   saved = rewritten(text)
   checked = report.write(template_of(saved), :exact)
-  count = if text.contains("break") { 5 } else { 4 }
+  count = Printer { clinic: typed.clinic(), is_exact: true }.figure_names().size
   expect figures(checked, "none", count) == figures(retimed, "now", count)
   expect checked.contains("No slot is over the limit.")
 
