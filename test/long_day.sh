@@ -2,6 +2,7 @@
 # Runs a day far longer than a real clinic's through the built program, $PROGRAM: 100 slots and five
 # visit types, with uneven lengths, and a limit so loose that it rules out no extra booking.
 set -eu
+. "$(dirname "$0")/slots.sh"
 
 cat > day <<'END'
 session 07:00-23:40
@@ -14,12 +15,7 @@ visit type3 4 5 7 9 12 15 18 no-show 9%
 visit type4 5=50% 10=30% 20=20% no-show 1/7
 END
 
-slot=0
-while [ "$slot" -lt 100 ]; do
-  time=$((7 * 60 + slot * 10))
-  printf 'slot %d:%02d type%d\n' $((time / 60)) $((time % 60)) $((slot % 5)) >> day
-  slot=$((slot + 1))
-done
+write_slots 100 $((7 * 60)) 10 type0 type1 type2 type3 type4 >> day
 
 "$PROGRAM" day > out
 [ "$(grep -c '^[0-9][0-9]:[0-9][0-9]  type' out)" = 100 ]

@@ -2,6 +2,7 @@
 # Reports on a 240-slot vaccination day with the built program, $PROGRAM. One visit in a thousand
 # takes an hour, so the longest possible backlog is nearly ten days. A minute is too long for it.
 set -eu
+. "$(dirname "$0")/slots.sh"
 
 cat > day <<'END'
 session 08:00-18:00
@@ -10,12 +11,7 @@ limit 30%
 visit jab 1=30% 2=50% 4=19.9% 60=0.1% no-show 10%
 END
 
-slot=0
-while [ "$slot" -lt 240 ]; do
-  time=$((8 * 60 + slot * 2))
-  printf 'slot %d:%02d jab\n' $((time / 60)) $((time % 60)) >> day
-  slot=$((slot + 1))
-done
+write_slots 240 $((8 * 60)) 2 jab >> day
 
 timeout 60 "$PROGRAM" --exact day > out
 

@@ -3,6 +3,7 @@
 # into the afternoon and its limit is loose, so nearly all of them have to be searched for a place.
 # Each run takes about a second, and a minute is too long.
 set -eu
+. "$(dirname "$0")/slots.sh"
 
 cat > day <<'END'
 session 08:00-18:00
@@ -15,12 +16,7 @@ break 10:30-10:40
 break 12:30-12:45
 END
 
-slot=0
-while [ "$slot" -lt 50 ]; do
-  time=$((13 * 60 + 50 + slot * 5))
-  printf 'slot %d:%02d type%d\n' $((time / 60)) $((time % 60)) $((slot % 3)) >> day
-  slot=$((slot + 1))
-done
+write_slots 50 $((13 * 60 + 50)) 5 type0 type1 type2 >> day
 
 timeout 60 "$PROGRAM" --retime --exact day > retimed
 grep -qx 'Slots moved: 47. Left out: 0.' retimed
