@@ -21,6 +21,7 @@ pub type AbridgedDistribution {
 // Returns an amount that's certain to be 0 minutes.
 pub fn AbridgedDistribution.zero(reach: Size) -> AbridgedDistribution {
   claim result.full.by_minute == [1] and result.reach == reach
+  claim result.full.weight_at(0) == result.full.total()
 
   AbridgedDistribution {
     full: proof_only(SpecDistribution { by_minute: [1] }),
@@ -138,7 +139,12 @@ proof fn same_weight_up_to(near: Distribution, full: SpecDistribution, last: Int
   require starts_like(near, full, last)
   claim near.weight_up_to(last) == full.weight_up_to(last)
 
-  if last >= 0 { same_weight_up_to(near, full, last - 1) }
+  if last >= 0 {
+    same_weight_up_to(near, full, last - 1)
+    prove near.weight_up_to(last) == near.weight_up_to(last - 1) + near.weight_at(last)
+    prove near.weight_at(last) == full.weight_at(last)
+    prove full.weight_up_to(last) == full.weight_up_to(last - 1) + full.weight_at(last)
+  }
 }
 
 proof fn same_minutes(near: Distribution, full: SpecDistribution, mark: Int, last: Int) {

@@ -307,6 +307,11 @@ pub fn Forecast.total_wait(self) -> Fraction {
 
 // Returns the wait of whatever follows this turn, if it's booked for `time`.
 fn Turn.wait_at(self, time: TimeOfDay) -> AbridgedDistribution {
+  claim result.full.total() == @backlog.full.total()
+  claim every later: Int {
+    result.full.weight_up_to(later - time) == if later < time { 0 } else { @finished_by(later) }
+  }
+
   @backlog.minus(@minutes_until(time))
 }
 
