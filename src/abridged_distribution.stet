@@ -141,6 +141,8 @@ proof fn same_weight_up_to(near: Distribution, full: SpecDistribution, last: Int
 
   if last >= 0 {
     same_weight_up_to(near, full, last - 1)
+
+    // The last minute adds the same weight to each sum.
     prove near.weight_up_to(last) == near.weight_up_to(last - 1) + near.weight_at(last)
     prove near.weight_at(last) == full.weight_at(last)
     prove full.weight_up_to(last) == full.weight_up_to(last - 1) + full.weight_at(last)

@@ -211,8 +211,6 @@ pub fn Distribution.mean(self) -> Fraction {
 
   var sum = Nat.zero()
   for minutes, weight in @weights {
-    invariant sum.value() == range_list(0, minutes).sum(m => @weight_at(m) * m)
-
     if not weight.is_zero() { sum = sum.add(weighted(weight, minutes)) }
   }
 

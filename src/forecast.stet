@@ -22,9 +22,8 @@ pub type Turn {
   // Nothing but its entry and its wait goes into it.
   claim @duration == @entry.duration() and @backlog == @wait.plus(@duration)
 
-// There's a turn for each of a template's entries, so an `entry_index` is a position in either
-// list. The turns are frozen so that forecasts of similar templates can share those that they agree
-// on.
+// Each of a template's entries has a turn, so an `entry_index` is a position in either list. The
+// turns are frozen so that forecasts of similar templates can share the ones that they agree on.
 pub type Forecast {
   pub readonly session: Period,
   pub readonly horizon: Size,  // each wait and backlog reaches this time, in minutes since midnight
