@@ -1,8 +1,41 @@
 # Appointment Sheet Waiting Odds
 
-A command that computes the exact waiting chances for every slot in a clinic's appointment template,
-allowing for no-shows and uneven visit lengths. It also finds the best place for one extra booking or
-one gap, and can re-time a sheet so that no slot is over the limit.
+This command helps a clinic's front desk to see why its appointments run late, and what to do about it. You
+give it a *template*: a blank appointment sheet, with how long each type of visit can take and how often
+patients don't come. It works out each slot's exact chance of a long wait, and finds the best place for one
+extra booking or one gap. It can also re-time the sheet, so that no slot is over the limit that you set.
+
+## A first report
+This template is [examples/morning.txt](examples/morning.txt). In it, a new patient takes 20, 30 or 45
+minutes, and has a 15% chance of not coming.
+
+```
+# A morning clinic whose late slots run behind.
+session 08:30-12:00
+
+# No slot should have more than a 30% chance of a wait of more than 15 minutes.
+long-wait 15
+limit 30%
+
+visit new     20=20% 30=50% 45=30%  no-show 15%
+visit review  10=30% 15=45% 25=25%  no-show 10%
+visit phone   5 10
+
+slot  08:30 review
+slot  08:50 review
+slot  09:10 new
+slot  09:45 review
+slot  10:05 phone
+break 10:15-10:30
+slot  10:30 new
+slot  11:00 review
+slot  11:15 review
+slot  11:30 review
+slot  11:45 review
+```
+
+Build the program and run it from the project's top folder. It's built as `tmp/main`, but its name is
+`waiting-odds`, so a message that begins with that comes from this program.
 
     stet build
     tmp/main examples/morning.txt
@@ -34,43 +67,16 @@ extra phone   08:45              19.6%        43.3  33.4       9.5         2.2
 gap           11:00 review        5.6%        15.4  51.4       5.6         1.7
 ```
 
-- `--exact` prints fractions in place of rounded numbers.
-- `--waits` lists every possible wait in each slot with its chance, in place of the report.
-- `--retime` finds new times that keep every slot within the limit, in place of the report.
-- `--rewrite` prints the template with those new times, in place of the report.
-- With no file, the template is read from standard input.
+The first table shows the desk why the late morning runs behind. From 11:00, each review is allowed 15
+minutes and takes 14.4 on average, so the clinician has almost no time to catch up. The chance of a long
+wait climbs from 5.9% to 18.8%, though that's still within the limit of 30%.
 
-It exits with 1 for a mistake in the template or fixed slots that rule out re-timing, 2 for a wrong
-option or a file that can't be read, and 3 if output was lost. A closed pipe ends it quietly with 141.
-Giving more than one of `--waits`, `--retime` and `--rewrite` counts as a wrong option.
-
-## How long it takes
-No template is refused for its size, but **a large one can take a great deal of time and memory.** These
-are examples, measured on one machine. They aren't upper bounds.
-
-| Run | Time | Memory |
-|-|-|-|
-| The report on [examples/family_doctor.txt](examples/family_doctor.txt), which has 20 slots | under 0.1 s | under 15 MB |
-| The report on 240 two-minute slots, with visits of 1, 2 or 4 minutes | 2 s | 40 MB |
-| The same, with one visit in a thousand taking an hour | 4 s | 110 MB |
-| `--waits` on that day | 2 s | 1 GB |
-| The report on that day, with `long-wait 1440` in place of 30 | 22 s | 560 MB |
-| The report on 40 slots, with eight visit types of 48 lengths each, `grid 1` and `limit 100%` | 20 s | under 15 MB |
-| The report on 500 slots in a 24-hour session, with visits of up to a day | 31 s | 380 MB |
-| Re-timing 240 two-minute slots, with five lengths and `grid 1` | 7 s | 70 MB |
-
-What makes a run slow:
-- **More slots,** above all. Each change that's tried means working out the rest of the day again, and the
-  exact fractions grow with every slot, so twice the slots can take ten times as long, or more.
-- **More lengths** in a visit type, and chances with more digits.
-- **More places to try:** more visit types, a finer grid, or a limit so loose that it rules few out.
-- **A longer session or a larger `long-wait`,** if the backlog can grow that long. Each minute of backlog has
-  its own chance, up to a long wait after the session's end. Past that, the figures need only the exact mean.
-- **Long visits with `--waits`,** however rare, since it lists every possible wait.
+The last table shows what one change would do. There's room for another review at 08:40 or a phone call at
+08:45, but not for another new patient. Leaving 11:00 unbooked would bring the worst slot down to 5.6%.
 
 ## Writing a template
 A template is one clinician's session, within one day. Its lines may come in any order, and `#`
-starts a comment. [examples/morning.txt](examples/morning.txt) is a whole one.
+starts a comment.
 
 | Line | Meaning |
 |-|-|
@@ -118,7 +124,8 @@ Where slots share a time, a suggestion and `--waits` say which one they mean. A 
 is seen after the slot that's already there, so write its line below that one's.
 
 ## Re-timing a sheet
-`--retime` works out new times for the slots, so that none is over the limit. This hour is overbooked:
+`--retime` works out new times for the slots, so that none is over the limit. The hour in
+[examples/overbooked.txt](examples/overbooked.txt) has more visits than it can hold:
 
 ```
 session 09:00-10:00
@@ -132,7 +139,7 @@ slot 9:20 long # overbooked
 slot 9:45 short
 ```
 
-    tmp/main --retime sheet.txt
+    tmp/main --retime examples/overbooked.txt
 
 ```
 Session 09:00-10:00. A long wait is more than 10 minutes. The limit is a chance of 0.0%.
@@ -166,7 +173,10 @@ break, so its last table ends with Break late, as the report's does. That plays 
 - **The first slot moves as few minutes as it can,** then the second, and so on, while leaving room for
   all that stay. So a sheet that's already within the limit comes back unchanged.
 
-With `slot 9:20 long fixed`, the hour above keeps that slot and leaves out the one at 09:10:
+[examples/interpreter.txt](examples/interpreter.txt) is the same hour with the slot at 09:20 fixed. The first
+table now shows that slot kept, and the one at 09:10 left out:
+
+    tmp/main --retime examples/interpreter.txt
 
 ```
 Was    Visit  Now       Moved  Long wait was  Long wait now
@@ -180,12 +190,13 @@ If a fixed slot is over the limit even with only the fixed slots booked, no timi
 and `--rewrite` then print no sheet, name that slot's line and exit with 1. Change or unfix that slot or
 an earlier fixed one, or loosen the limit.
 
-`--rewrite` prints your own template with those times, ready to save. Save it under a new name, since
-the shell would empty the old file before it's read.
+## Saving the new times
+`--rewrite` prints your own template with the new times, ready to save. **Save it under a new name.** If you
+save it over the template, the shell empties that file before it's read, and the template is lost.
 
-    tmp/main --rewrite sheet.txt > retimed.txt
+    tmp/main --rewrite examples/overbooked.txt > retimed.txt
 
-With none of them fixed, the hour's slots become:
+In retimed.txt, the hour's slots have become:
 
 ```
 slot 9:00 long
@@ -203,79 +214,76 @@ Slots that now share a time trade lines among themselves, comments included, whe
 their order. A fixed slot's line keeps its word, and may be traded too. All else stays exactly as written,
 and `--exact` makes no difference.
 
+## Options and exit codes
+With no file, the command reads the template from standard input.
+
+- `--exact` prints fractions in place of numbers that are rounded to one decimal place.
+- `--waits` lists every possible wait in each slot, with its chance.
+- `--retime` finds new times that keep every slot within the limit.
+- `--rewrite` prints the template with those new times.
+
+Each of the last three takes the place of the report, so giving more than one counts as a wrong option.
+
+The command exits with 1 for a mistake in the template or fixed slots that rule out re-timing, 2 for a wrong
+option or a file that can't be read, and 3 if output was lost. A closed pipe ends it quietly with 141.
+
+## How long it takes
+No template is refused for its size, but **a large one can take a great deal of time and memory.** These
+are examples, measured on one machine. They aren't upper bounds.
+
+| Run | Time | Memory |
+|-|-|-|
+| The report on [examples/family_doctor.txt](examples/family_doctor.txt), which has 20 slots | under 0.1 s | under 15 MB |
+| The report on 240 two-minute slots, with visits of 1, 2 or 4 minutes | 2 s | 40 MB |
+| The same, with one visit in a thousand taking an hour | 4 s | 110 MB |
+| `--waits` on that day | 2 s | 1 GB |
+| The report on that day, with `long-wait 1440` in place of 30 | 22 s | 560 MB |
+| The report on 40 slots, with eight visit types of 48 lengths each, `grid 1` and `limit 100%` | 20 s | under 15 MB |
+| The report on 500 slots in a 24-hour session, with visits of up to a day | 31 s | 380 MB |
+| Re-timing 240 two-minute slots, with five lengths and `grid 1` | 7 s | 70 MB |
+
+What makes a run slow:
+- **More slots,** above all. Each change that's tried means working out the rest of the day again, and the
+  exact fractions grow with every slot, so twice the slots can take ten times as long, or more.
+- **More lengths** in a visit type, and chances with more digits.
+- **More places to try:** more visit types, a finer grid, or a limit so loose that it rules few out.
+- **A longer session or a larger `long-wait`,** if the backlog can grow that long. Each minute of backlog has
+  its own chance, up to a long wait after the session's end. Past that, the figures need only the exact mean.
+- **Long visits with `--waits`,** however rare, since it lists every possible wait.
+
 ## What's proved, and what's tested
-The command reads the template, works out a *forecast* of the chances for each slot and break, and prints
-its answers from that. The proofs cover the working out. They don't cover the text that's read or printed,
-and they say nothing of a run that crashes or runs out of memory. The chances are exact for a day on which
-the clinician starts on time, patients who come are on time, and no visit's length or no-show affects
-another's.
+The chances are exact for a day on which the clinician starts on time, patients who come are on time, and no
+visit's length or no-show affects another's. The proofs cover how the answers are worked out. They don't cover
+the text that's read or printed, or a run that crashes or runs out of memory.
 
-Proved, of the forecast:
-- Each slot's waiting chances total exactly one.
-- No visit starts before its appointment or overlaps another visit or a break. From a slot's time on,
-  its chance of having started is exactly the chance that the slot or break before it is over.
-- A no-show takes no time, and a break takes its whole length. Each slot's backlog is exactly its wait
-  plus the time that it takes.
-- Long wait is the exact chance of a wait of more than the template's minutes, and Worst slot is the
-  highest of those in any slot.
-- Break late is the highest expected wait of any break, and there's such a figure just when there's a break.
-- Lumping together the backlogs that end long after the session changes no chance of a long wait, and no
-  mean. That no figure asks for a minute among those is checked on every run.
-- The same session, `long-wait`, slots and breaks always give the same forecast. So a suggestion's forecast
-  is the one that a template with that change would have.
+These are proved for every template:
+- No visit starts before its appointment or overlaps another visit or a break. A no-show takes no time, and a
+  break is taken in full.
+- Each slot's waiting chances total exactly one. Long wait, Worst slot and Break late follow exactly from
+  the chances.
+- No slot is outside the session or during a break, whether you wrote it, or it's suggested or re-timed.
+- An extra booking keeps every slot within the limit. It's on the grid, and its average length fits before the
+  session ends.
+- A gap is never a fixed slot or a break, and never makes Worst slot higher.
+- A suggestion's chances are those of the template with just that one change.
+- A re-timed sheet has no slot over the limit. The slots that stay keep their types and their order, and have
+  only times that are open to them. None is added, and every break and fixed slot stays put.
+- Re-timing leaves a sheet that's within the limit as it is, and never refuses one that has no fixed slot.
+- Rounding goes to the nearest tenth, with a half rounded up.
 
-Proved, of a suggestion if one is made:
-- An extra booking keeps every slot within the limit, including the new one. It's on the grid, within
-  the session and outside every break, and a visit of its average length fits before the session ends.
-  It comes after any slot at its time, and none of the other slots or breaks is dropped or moved.
-- A gap is a slot, and never a fixed one or a break. Its forecast is that of the template less just that
-  one slot, and its Worst slot is no higher than before.
+Two things are checked on every run, and the command would crash sooner than print a wrong answer. One is that
+its shortcuts in the arithmetic lose nothing. The other is that re-timing has left room for each slot that it
+keeps, including the fixed ones.
 
-Proved, of a re-timed sheet:
-- No slot is over the template's limit, outside the session or during a break.
-- The slots that stay keep their visit types and their order, and none is added or repeated. Each has its
-  own time, or else a time on the grid or a fixed slot's, at which a visit of its average length fits before
-  the session ends.
-- Every fixed slot is there, at its own time.
-- The session and every break stay put.
-- If no slot was over the limit, none is moved or left out.
-- Re-timing is never refused if no slot was over the limit, or if none is fixed.
+These are only tested:
+- A template is read as it's written, and each mistake gets the right message and exit code.
+- Takes, Wait, Idle, Overtime and Total wait are right, the report uses the template's own limit and grid, and
+  every word and figure is printed rightly and in its place.
+- An extra booking or a gap is found whenever there is one, and it's the best.
+- Re-timing leaves out no slot that could be kept, and moves each as little as it can. It's refused only if the
+  fixed slots alone put one over the limit.
+- `--rewrite` writes the new times, changes nothing else, and names just the slots that it leaves out.
 
-That re-timing leaves room for every fixed slot, and for each other slot that it has chosen to keep, is
-checked on every run and isn't proved. If that check failed, the command would crash and print no sheet.
-
-Proved, of the template and the arithmetic:
-- If a template is accepted, its slots and breaks are in order of time and within the session, and
-  nothing is booked during a break.
-- Making a list of lengths and chances into a distribution changes none of them. Reading that list
-  from a visit's line is only tested.
-- Adding, subtracting, multiplying and reducing fractions, and taking a mean, round nothing. That
-  rests on one check that's made on every run: dividing by a common factor leaves no remainder.
-- A figure is rounded to the nearest tenth, with a half rounded up. Turning a chance into a percentage,
-  and writing the digits, are only tested.
-
-Only tested:
-- That the right means are put together for Takes, Wait, Idle, Overtime and Total wait, that the report
-  uses the template's own limit and grid, and that each figure is printed in its own place.
-- That an extra booking or a gap is found whenever there is one, and that it's the best.
-- That the gap's row rightly says `not needed` or `only fixed slots`, and that fixing a slot changes no
-  other part of the report.
-- That a suggestion's words lead to just the change that its figures are for, and that `--waits`
-  lists all of each slot's chances under a name of its own.
-- That re-timing leaves out no slot that could be kept, and moves each as little as it can. Where a slot
-  was over the limit, the proofs alone would allow leaving out all that aren't fixed.
-- That re-timing is refused only if the fixed slots alone put one over the limit, and which one it names.
-- That `--retime` prints each time and figure in its own place, that `--rewrite` writes those times and
-  changes nothing else, and that the report on what it writes has the figures given for now.
-- That `--rewrite` names every slot that it leaves out, and no other.
-- Reading each line, including the word `fixed`, refusing a vertical tab or a form feed, and that a good
-  template is accepted with none of its lines dropped.
-- The messages, the exit codes, and that only what's certain or impossible prints as 100.0% or 0.0%.
-
-The tests compare every word and figure of the report, `--waits` and `--retime`, rounded and exact, and
-every byte of `--rewrite`, with a model that plays out every possible day, and searches through every
-timing. Its generated clinics open at any time, last 16 minutes and have up to five slots,
-any of them fixed, and three breaks. On generated days of 20 slots, the tests check only that work, idle
-time and overtime add up. One day of 50 slots is re-timed, rewritten and then checked against its report,
-with and without fixed slots. The exact report on 240 slots with a rare hour-long visit has to match a known
-checksum within a minute.
+The tests compare all four outputs with a slow model that plays out every possible day and tries every timing.
+The model's clinics are small, with 16 minutes and up to five slots and three breaks. Larger days, of up to 240
+slots, are checked against known answers, or only to see that their figures agree with each other.

@@ -1,7 +1,7 @@
 // What the command prints with --retime.
 import server/scenarios
 import ./main { expect_output }
-import ./sheets { overbooked, strict_morning }
+import ./sheets { interpreter, overbooked, strict_morning }
 
 const family_doctor: [u8] = embed "../examples/family_doctor.txt"
 const family_doctor_retimed: [u8] = embed "../examples/family_doctor.out"
@@ -152,7 +152,6 @@ test "--retime works around the family doctor's interpreter" with scenarios {
 
 test "--retime leaves out an earlier slot for a fixed one, which doesn't count as moved"
     with scenarios {
-  sheet = overbooked.replace("long # overbooked", "long  fixed # interpreter")
   stdout = """
     Session 09:00-10:00. A long wait is more than 10 minutes. The limit is a chance of 0.0%.
 
@@ -169,7 +168,7 @@ test "--retime leaves out an earlier slot for a fixed one, which doesn't count a
     now        3        0.0%        20.0   0.0      10.0
 
     """
-  expect_output("--retime", sheet, stdout)
+  expect_output("--retime", interpreter, stdout)
 }
 
 test "--retime tells a visit type called fixed from the mark" with scenarios {

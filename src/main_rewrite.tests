@@ -2,7 +2,7 @@
 import server/scenarios
 import ./main { expect_output }
 import ./model_typed { Typed }
-import ./sheets { overbooked, strict_morning }
+import ./sheets { interpreter, overbooked, strict_morning }
 
 test "--rewrite changes only the times, with or without --exact" with scenarios {
   stdout = """
@@ -51,7 +51,6 @@ test "--rewrite comments out a slot that's left out, and keeps the line endings"
 }
 
 test "--rewrite leaves a fixed slot's line as it was written" with scenarios {
-  sheet = overbooked.replace("long # overbooked", "long  fixed # interpreter")
   stdout = """
     session 09:00-10:00
     long-wait 10
@@ -65,7 +64,7 @@ test "--rewrite leaves a fixed slot's line as it was written" with scenarios {
 
     """
   stderr = "waiting-odds: line 7: the slot at 09:10 was left out\n"
-  expect_output("--rewrite", sheet, stdout, stderr)
+  expect_output("--rewrite", interpreter, stdout, stderr)
 }
 
 test "--rewrite names a slot that's left out on standard error" with scenarios {

@@ -1,9 +1,7 @@
 // Templates that the tests of several modules use.
 pub const morning: [u8] = embed "../examples/morning.txt"
-
-pub const overbooked =
-  "session 09:00-10:00\nlong-wait 10\nlimit 0%\nvisit long 30\nvisit short 10\n"
-    + "slot 9:00 long\nslot 9:10 long\nslot 9:20 long # overbooked\nslot 9:45 short\n"
+pub const overbooked: Str = embed "../examples/overbooked.txt"
+pub const interpreter: Str = embed "../examples/interpreter.txt"
 
 // The morning, with a limit that its last two slots are over.
 pub fn strict_morning() -> Text {
